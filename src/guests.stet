@@ -1,0 +1,24 @@
+// The six suspects.
+import ./room { Tile }
+
+pub const guest_count = 6
+
+pub table Guest | title: Str | initial: Char {
+  ada           | "Ada"      | 'a'
+  basil         | "Basil"    | 'b'
+  cora          | "Cora"     | 'c'
+  dmitri        | "Dmitri"   | 'd'
+  edith         | "Edith"    | 'e'
+  felix         | "Felix"    | 'f'
+}
+
+// The truth at one moment: where everyone is, and who has the brooch.
+pub data Scene { places: [Tile; guest_count], thief: Guest }
+
+pub fn Scene.place(self, guest: Guest) -> Tile { @places[Int(guest)] }
+
+pub fn Scene.guests_at(self, tile: Tile) -> List<Guest> {
+  claim every guest: Guest { result.has(guest) == (@place(guest) == tile) }
+
+  Guest.all.filter(guest => @place(guest) == tile)
+}
