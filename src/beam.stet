@@ -1,0 +1,102 @@
+// The flashlight, which the player holds in the middle of the table.
+import math { tau }
+import ./guests { Guest, Scene, guest_count }
+import ./look { Hands, Look, Sight, is_alone_at, is_true_look, is_true_sight }
+import ./room { Chair, Tile }
+
+// Headings count clockwise from the top of the screen.
+pub const heading_count = 24
+pub type Heading = Int where 0 <= it < heading_count
+
+// The beam spills a little past the headings on either side of its own.
+const half_angle = 1.1 * tau / F64(heading_count)
+
+// A face is made out once this much light has fallen on it without a break.
+pub const full_exposure = 100
+pub type Exposure = Int where 0 <= it <= full_exposure
+
+// How much light the beam gives in one tick.
+pub type Brightness = Int where 1 <= it <= full_exposure
+
+const cones: List<Set<Tile>> = List.filled_by(heading_count, heading => find_cone(heading))
+
+fn find_cone(heading: Int) -> Set<Tile> {
+  angle = tau * F64(heading) / F64(heading_count)
+  Set.of(room.all_tiles.filter(tile => {
+    (x, y) = (F64(tile.x), F64(tile.y))
+    x * angle.sin() - y * angle.cos() > (x * x + y * y).sqrt() * half_angle.cos()
+  }))
+}
+
+// The tiles that the beam lights.
+pub fn cone(heading: Heading) -> read Set<Tile> { cones[heading] }
+
+pub fn heading_to(chair: Chair) -> Heading { Int(chair) * heading_count / Chair.all.size }
+
+pub fn turned(heading: Heading, clockwise: Int) -> Heading {
+  (heading + clockwise).floor_mod(heading_count)
+}
+
+pub data Beam { heading: Heading = 0, exposures: [Exposure; guest_count] = [0; guest_count] }
+
+// Shines for one tick. A face gathers light only while it's in the beam with nobody in the way.
+pub fn Beam.shine(edit self, scene: Scene, brightness: Brightness) {
+  claim @heading == old @heading
+  claim every guest: Guest {
+    @exposures[Int(guest)]
+      == if is_in_clear_view(@heading, scene, guest) {
+        min((old @exposures)[Int(guest)] + brightness, full_exposure)
+      } else {
+        0
+      }
+  }
+
+  for i in 0..guest_count {
+    is_clear = @has_clear_view(scene, Guest.all[i])
+    @exposures[i] = if is_clear { min(@exposures[i] + brightness, full_exposure) } else { 0 }
+  }
+}
+
+fn Beam.has_clear_view(self, scene: Scene, guest: Guest) -> Bool {
+  claim result == is_in_clear_view(@heading, scene, guest)
+
+  tile = scene.place(guest)
+  cone(@heading).has(tile) and Guest.all.all(other => other == guest or scene.place(other) != tile)
+}
+
+spec fn is_in_clear_view(heading: Heading, scene: Scene, guest: Guest) -> Bool {
+  cone(heading).has(scene.place(guest)) and is_alone_at(scene, guest, scene.place(guest))
+}
+
+pub fn Beam.look(self, scene: Scene) -> Look {
+  claim is_true_look(result, scene)
+
+  // It shows every tile that's lit, and no other.
+  claim every tile: Tile { result.sights.has(tile) == cone(@heading).has(tile) }
+
+  // It shows no face too soon.
+  claim every _, sight in result.sights {
+    if sight is :face(guest, _) { @exposures[Int(guest)] == full_exposure }
+  }
+
+  var sights = Map<Tile, Sight>()
+  for tile in cone(@heading) { sights[tile] = @sight_at(tile, scene) }
+  Look { sights }
+}
+
+fn Beam.sight_at(self, tile: Tile, scene: Scene) -> Sight {
+  claim is_true_sight(result, tile, scene)
+  claim if result is :face(guest, _) { @exposures[Int(guest)] == full_exposure }
+
+  match scene.guests_at(tile) {
+    [] => :nobody
+    [guest] if @exposures[Int(guest)] == full_exposure => :face(guest, hands_of(guest, scene))
+    [_] => :silhouette
+    else => :crowd
+  }
+}
+
+fn hands_of(guest: Guest, scene: Scene) -> Hands {
+  if scene.place(guest).chair() is not none { return :hidden }
+  if guest == scene.thief { :brooch } else { :empty }
+}
