@@ -22,15 +22,31 @@ pub table Chair | number: Int | tile: Tile {
 }
 
 pub const all_tiles: List<Tile> = list_tiles()
-pub const floor: List<Tile> = all_tiles.filter(tile => tile.is_floor())
+pub const floor: List<Tile> = floor_tiles()
 
 fn list_tiles() -> List<Tile> {
+  claim every tile: Tile { result.has(tile) }
+
   var tiles = List<Tile>()
-  for y in -half_height..=half_height {
-    for x in -half_width..=half_width { tiles.push(Tile { x, y }) }
+  for y in -half_height..half_height + 1 {
+    invariant every tile: Tile { tile.y >= y or tiles.has(tile) }
+
+    for x in -half_width..half_width + 1 {
+      invariant every tile: Tile {
+        tile.y > y or (tile.y == y and tile.x >= x) or tiles.has(tile)
+      }
+
+      tiles.push(Tile { x, y })
+    }
   }
 
   tiles
+}
+
+pub fn floor_tiles() -> List<Tile> {
+  claim every tile: Tile { result.has(tile) == tile.is_floor() }
+
+  list_tiles().filter(tile => tile.is_floor())
 }
 
 // Whether a guest can be here, which is everywhere but on the table.

@@ -1,0 +1,136 @@
+// Where each guest could be, and who could have the brooch. The notebook is never given the true
+// scene: all that it has to go on is the looks that it records, and the steps that go by.
+import arrays
+import ./guests { Guest, Scene, guest_count }
+import ./look { Look, Sight, is_true_look, is_true_sight }
+import ./room { Tile, is_step }
+
+// A guest's cloud is the set of tiles where they could be.
+pub type Notebook { clouds: [Set<Tile>; guest_count], pub readonly suspects: Set<Guest> }
+
+// Anyone could be anywhere, and anyone could be the thief.
+pub fn Notebook.new() -> Notebook {
+  claim every guest: Guest { result.suspects.has(guest) }
+  claim every guest: Guest {
+    every tile: Tile { result.could_be_at(guest, tile) == tile.is_floor() }
+  }
+
+  anywhere = Set.of(room.floor_tiles())
+  Notebook { clouds: arrays.filled_by(_ => anywhere), suspects: Set.of(Guest.all) }
+}
+
+pub fn Notebook.cloud(self, guest: Guest) -> read Set<Tile> { @clouds[Int(guest)] }
+
+pub fn Notebook.could_be_at(self, guest: Guest, tile: Tile) -> Bool { @cloud(guest).has(tile) }
+
+// The guests who could be on this tile.
+pub fn Notebook.candidates(self, tile: Tile) -> List<Guest> {
+  Guest.all.filter(guest => @could_be_at(guest, tile))
+}
+
+// Whether the notebook has ruled out no part of this scene.
+pub spec fn allows(notebook: Notebook, scene: Scene) -> Bool {
+  notebook.suspects.has(scene.thief)
+    and every guest: Guest { notebook.could_be_at(guest, scene.place(guest)) }
+}
+
+// A step goes by, and every cloud grows by exactly as far as a guest can walk.
+pub fn Notebook.spread(edit self) {
+  claim identical(@suspects, old @suspects)
+  claim every guest: Guest {
+    every to: Tile {
+      @could_be_at(guest, to) == any from in (old self).cloud(guest) { is_step(from, to) }
+    }
+  }
+
+  @clouds = arrays.map(@clouds, cloud => grown(cloud))
+}
+
+fn grown(cloud: Set<Tile>) -> Set<Tile> {
+  claim every to: Tile {
+    result.has(to) == any from in cloud { is_step(from, to) }
+  }
+
+  var wider = Set<Tile>()
+  for tile in cloud { wider.extend(tile.next_tiles()) }
+  wider
+}
+
+// Crosses out what the look contradicts, and then what follows by elimination.
+pub fn Notebook.record(edit self, look: Look) {
+  // Whatever the truth is, a true look doesn't rule it out.
+  claim every scene: Scene {
+    if allows(old self, scene) and is_true_look(look, scene) { allows(self, scene) }
+  }
+
+  // A look only shrinks a cloud, and leaves nobody where it saw that they weren't.
+  claim every guest: Guest {
+    every tile in @cloud(guest) {
+      (old self).could_be_at(guest, tile)
+        and look.sights.get(tile) != some(Sight.nobody)
+        and not (look.sights.get(tile) is some(:face(other, _)) and other != guest)
+    }
+  }
+
+  for guest in Guest.all {
+    @clouds[Int(guest)].retain(tile => not contradicts(look.sights.get(tile), guest))
+  }
+
+  // Placing one guest can place the next, so there's a pass for each of them.
+  for _ in 0..guest_count {
+    for tile, sight in look.sights { @deduce(tile, sight) }
+  }
+}
+
+fn contradicts(sight: Sight?, guest: Guest) -> Bool {
+  sight is some(:nobody) or (sight is some(:face(other, _)) and other != guest)
+}
+
+fn Notebook.deduce(edit self, tile: Tile, sight: Sight) {
+  claim every scene: Scene {
+    if allows(old self, scene) and is_true_sight(sight, tile, scene) { allows(self, scene) }
+  }
+
+  claim every guest: Guest { (old self).cloud(guest).has_all(@cloud(guest)) }
+
+  match sight {
+    :nobody => {}
+    :silhouette => {
+      @place_if_only(1, tile)
+      if Guest.all.first_where(guest => @is_placed_at(guest, tile)) is some(placed) {
+        @cross_out_all_but(placed, tile)
+      }
+    }
+    :crowd => @place_if_only(2, tile)
+    :face(guest, hands) => {
+      @place(guest, tile)
+      match hands {
+        :hidden => {}
+        :empty => @suspects.swap_remove(guest)
+        :brooch => @suspects.retain(suspect => suspect == guest)
+      }
+    }
+  }
+}
+
+// At least `count` guests are on the tile. If no more than that could be, then they all are.
+fn Notebook.place_if_only(edit self, count: Int, tile: Tile) {
+  candidates = @candidates(tile)
+  if candidates.size == count {
+    for guest in candidates { @place(guest, tile) }
+  }
+}
+
+fn Notebook.place(edit self, guest: Guest, tile: Tile) {
+  @clouds[Int(guest)].retain(each => each == tile)
+}
+
+fn Notebook.is_placed_at(self, guest: Guest, tile: Tile) -> Bool {
+  @could_be_at(guest, tile) and @cloud(guest).all(each => each == tile)
+}
+
+fn Notebook.cross_out_all_but(edit self, kept: Guest, tile: Tile) {
+  for guest in Guest.all {
+    if guest != kept { @clouds[Int(guest)].swap_remove(tile) }
+  }
+}
