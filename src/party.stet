@@ -27,7 +27,11 @@ type Itinerary { tiles: List<Tile>, chair: Chair }
 
 fn Itinerary.new(chair: Chair) -> Itinerary { Itinerary { tiles: [chair.tile], chair } }
 
-fn Itinerary.place(self, step: Step) -> Tile { @tiles.get(step) else @chair.tile }
+fn Itinerary.place(self, step: Step) -> Tile {
+  claim result.is_floor()
+
+  @tiles.get(step) else @chair.tile
+}
 
 fn Itinerary.is_walking_after(self, step: Step) -> Bool { @tiles.size > step + 1 }
 
@@ -47,7 +51,7 @@ fn Itinerary.add_if_in_time(edit self, trip: Trip) {
 }
 
 fn wait(edit walk: List<Tile>, steps: Int) {
-  proved require is_walk(walk) and walk[walk.size - 1].is_floor()
+  proved require is_walk(walk)
 
   claim is_walk(walk)
 
@@ -134,16 +138,20 @@ fn plan_trip(edit rng: Rng, start: Step, from: Chair, to: Chair) -> Trip {
 
 pub fn Party.scene(self, step: Step) -> Scene {
   claim result.thief == @thief
+  claim every guest: Guest { result.place(guest).is_floor() }
   claim every i in 0..guest_count { result.places[i] == @itineraries[i].place(step) }
 
   Scene { places: arrays.map(@itineraries, each => each.place(step)), thief: @thief }
 }
 
 // Each guest walks on from where that same guest was, and the brooch never changes hands.
-pub proof fn nobody_jumps(party: Party, step: Step, guest: Guest) {
+pub proof fn nobody_jumps(party: Party, step: Step) {
   require step < last_step
 
-  claim is_step(party.scene(step).place(guest), party.scene(step + 1).place(guest))
+  claim every guest: Guest {
+    is_step(party.scene(step).place(guest), party.scene(step + 1).place(guest))
+  }
+
   claim party.scene(step).thief == party.scene(step + 1).thief
 }
 

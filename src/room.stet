@@ -74,7 +74,9 @@ pub fn Tile.next_tiles(self) -> List<Tile> {
 }
 
 pub spec fn is_walk(tiles: [Tile]) -> Bool {
-  tiles.size >= 1 and every i in 1..tiles.size { is_step(tiles[i - 1], tiles[i]) }
+  tiles.size >= 1
+    and tiles[0].is_floor()
+    and every i in 1..tiles.size { is_step(tiles[i - 1], tiles[i]) }
 }
 
 // Extends a walk to `goal` by a shortest way that goes around any other chairs.

@@ -1,0 +1,108 @@
+// One blackout, a tick at a time: the guests walk, the beam shines, and the notebook keeps up.
+import ./beam { Beam, Brightness, Exposure, Heading }
+import ./guests { Guest, Scene }
+import ./look { Look, is_true_look }
+import ./notebook { Notebook, allows }
+import ./party { Party, Step, last_step }
+import ./room { Chair, Tile }
+
+pub const tick_time = 100ms
+pub const ticks_per_step = 6
+pub const last_tick = last_step * ticks_per_step
+pub type Tick = Int where 0 <= it <= last_tick
+
+// The battery runs down, so faces take longer and longer, and can't all be left until the end.
+const first_brightness = 14
+const last_brightness = 5
+
+// The beam turns by at most one heading in a tick.
+pub table Turn     | headings: Int {
+  counterclockwise | -1
+  still            | 0
+  clockwise        | 1
+}
+
+pub type Round {
+  party: Frozen<Party>,
+  beam: Beam,
+  pub readonly tick: Tick,
+  pub readonly look: Look,
+  pub readonly notebook: Notebook,
+}
+  // The notebook never rules out where a guest really is, or the real thief.
+  claim allows(@notebook, @party.scene(step_at(@tick)))
+
+  // What's in the beam is really there.
+  claim is_true_look(@look, @party.scene(step_at(@tick)))
+
+fn step_at(tick: Tick) -> Step { tick / ticks_per_step }
+
+pub fn Round.new(take party: Party) -> Round {
+  claim result.tick == 0
+
+  scene = party.scene(0)
+  beam = Beam {}
+  Round {
+    party: Frozen.of(party),
+    beam,
+    tick: 0,
+    look: beam.look(scene),
+    notebook: roll_call(scene),
+  }
+}
+
+// Before the clock starts, the beam rests on each chair for long enough to show the face in it.
+fn roll_call(scene: Scene) -> Notebook {
+  proved require every guest: Guest { scene.place(guest).is_floor() }
+
+  claim allows(result, scene)
+
+  var notebook = Notebook()
+  for chair in Chair.all {
+    invariant allows(notebook, scene)
+
+    var aimed = Beam { heading: beam.heading_to(chair) }
+    aimed.shine(scene, beam.full_exposure)
+    notebook.record(aimed.look(scene))
+  }
+
+  notebook
+}
+
+pub fn Round.advance(edit self, turn: Turn) {
+  require not @is_over()
+
+  claim @tick == old @tick + 1 and identical(@party, old @party)
+
+  tick = @tick + 1
+  scene = @party.scene(step_at(tick))
+  if step_at(tick) > step_at(@tick) {
+    proof party.nobody_jumps(@party, step_at(@tick))
+    @notebook.spread()
+  }
+
+  @tick = tick
+  @beam.heading = beam.turned(@beam.heading, turn.headings)
+  @beam.shine(scene, brightness_at(tick))
+  @look = @beam.look(scene)
+  @notebook.record(@look)
+}
+
+fn brightness_at(tick: Tick) -> Brightness {
+  first_brightness - (first_brightness - last_brightness) * tick / last_tick
+}
+
+pub fn Round.is_over(self) -> Bool { @tick == last_tick }
+
+pub fn Round.time_left(self) -> Duration { tick_time * (last_tick - @tick) }
+
+pub fn Round.heading(self) -> Heading { @beam.heading }
+
+// How far the beam has got with the face on this tile. It's 0 if there's none in clear view.
+pub fn Round.exposure_at(self, tile: Tile) -> Exposure {
+  [guest] = @truth().guests_at(tile) else return 0
+  @beam.exposures[Int(guest)]
+}
+
+// Where everyone really is, which the player mustn't be shown until they've answered.
+pub fn Round.truth(self) -> Scene { @party.scene(step_at(@tick)) }
