@@ -59,3 +59,32 @@ test "a beam that never stops never shows a face" {
     expect not round.look.sights.any((_, sight) => sight is :face(_, _))
   }
 }
+
+// Sweeps, and stops for the face of any silhouette that the notebook can't name.
+fn careful_turn(round: Round) -> Turn {
+  ahead = beam.cone(beam.turned(round.heading(), 1))
+  doubtful = round.look.sights.filter_map((tile, sight) => {
+    if sight == :silhouette and round.notebook.candidates(tile).size > 1 { tile } else { none }
+  })
+
+  if doubtful.all(tile => ahead.has(tile)) { :clockwise } else { :still }
+}
+
+// Plays six rounds, and counts the wrong names that the notebook has left on the taken chairs.
+fn doubts_after(play: fn(Round) -> Turn) -> Int {
+  var doubts = 0
+  for seed in 0..6 {
+    var round = begun(seed, 3)
+    while not round.is_over() { round.advance(play(round)) }
+    doubts += round.truth().places.sum(tile => round.notebook.candidates(tile).size - 1)
+  }
+
+  doubts
+}
+
+test "care all round beats a late rush, which beats never stopping for a face" {
+  careful = doubts_after(round => careful_turn(round))
+  late = doubts_after(round => if round.time_left() < 12s { careful_turn(round) } else { :still })
+  restless = doubts_after(_ => :clockwise)
+  expect careful <= 6 and careful * 3 < late and late * 2 < restless
+}
