@@ -1,0 +1,37 @@
+// How far the beam turns clockwise in the next hundred ticks.
+fn distance_turned(take steering: Steering) -> Int {
+  var total = 0
+  for _ in 0..100 { total += steering.next_turn().headings }
+  total
+}
+
+test "a tap turns one heading, and a held key doesn't run on" {
+  var steering = Steering()
+  expect distance_turned(steering) == 0
+  steering.nudge(:counterclockwise)
+  expect distance_turned(steering) == -1
+  for _ in 0..20 { steering.nudge(:counterclockwise) }
+  expect distance_turned(steering) == -2
+  steering.nudge(:clockwise)
+  expect distance_turned(steering) == 1
+}
+
+test "aiming reaches the chair by the shorter way" {
+  (from, chair) = (each(0..heading_count), each(Chair.all))
+  var steering = Steering()
+  steering.aim(from, chair)
+  distance = distance_turned(steering)
+  expect beam.turned(from, distance) == beam.heading_to(chair) and distance.abs() <= 12
+}
+
+test "a sweep goes on until it's toggled or nudged" {
+  var steering = Steering()
+  steering.nudge(:counterclockwise)
+  steering.toggle_sweep()
+  expect distance_turned(steering) == -100
+  steering.toggle_sweep()
+  expect distance_turned(steering) == 0
+  steering.toggle_sweep()
+  steering.nudge(:clockwise)
+  expect distance_turned(steering) == 1
+}
