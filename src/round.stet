@@ -96,6 +96,9 @@ pub fn Round.is_over(self) -> Bool { @tick == last_tick }
 
 pub fn Round.time_left(self) -> Duration { tick_time * (last_tick - @tick) }
 
+// The charge that's left, as a percentage.
+pub fn Round.battery(self) -> Int { 100 * brightness_at(@tick) / first_brightness }
+
 pub fn Round.heading(self) -> Heading { @beam.heading }
 
 // How far the beam has got with the face on this tile. It's 0 if there's none in clear view.

@@ -1,0 +1,71 @@
+// The room as the player sees it during the blackout. It's drawn from the look and the notebook.
+import extra/tui { Frame, Run }
+import ./beam { full_exposure }
+import ./floor_plan { put }
+import ./guests { Guest }
+import ./look { Hands, Sight }
+import ./paint { amber, color_of, ink, muted, night, paper, words }
+import ./room { Tile }
+import ./round { Round }
+
+pub fn draw(round: Round) -> Frame {
+  var frame = floor_plan.furnished("Dining room", tile => {
+    if round.look.sights.has(tile) { floor_plan.beam_light(tile, round.battery()) } else { 0 }
+  })
+
+  for tile, sight in round.look.sights {
+    match sight {
+      :nobody => {}
+      :silhouette => draw_silhouette(edit frame, round, tile)
+      :crowd => put(edit frame, tile, "▙▟", ink(night, on: paper))
+      :face(guest, hands) =>
+        floor_plan.put_face(edit frame, tile, guest, has_brooch: hands == :brooch)
+    }
+  }
+
+  frame
+}
+
+// A silhouette that the notebook can name takes that guest's color. Any other is black, with a
+// question mark over its head.
+fn draw_silhouette(edit frame: Frame, round: Round, tile: Tile) {
+  if round.notebook.candidates(tile) is [guest] {
+    return put(edit frame, tile, "▟▙", ink(color_of(guest)))
+  }
+
+  put(edit frame, tile, "▟▙", ink(night, on: paper))
+  tag = Tile { x: tile.x, y: if tile.y > -room.half_height { tile.y - 1 } else { tile.y + 1 } }
+  if round.look.sights.get(tag) is none | some(:nobody) {
+    put(edit frame, tag, "??", ink(night, on: paper, bold: true))
+  }
+}
+
+// One line that says who is in the beam.
+pub fn caption(round: Round) -> List<Run> {
+  figures = round.look.sights.filter_map((tile, sight) => describe(round, tile, sight))
+  if figures.is_empty() { return [words("Nobody in the beam.", muted)] }
+  figures.join([words("   ")])
+}
+
+fn describe(round: Round, tile: Tile, sight: Sight) -> List<Run>? {
+  names = names_of(round.notebook.candidates(tile))
+  match sight {
+    :nobody => none
+    :silhouette =>
+      names + [words(" ")] + paint.gauge(round.exposure_at(tile), full_exposure, 8, amber)
+    :crowd => [words("A huddle: ", muted)] + names
+    :face(guest, hands) => [words("It's "), paint.name(guest), words(remark(hands), amber)]
+  }
+}
+
+// Several names are cut to their initials, so that the line has room for the other figures.
+fn names_of(candidates: [Guest]) -> List<Run> {
+  if candidates is [guest] { return [paint.name(guest)] }
+  candidates.map(guest => paint.initial(guest)) + [words("?")]
+}
+
+table remark(hands: Hands) -> Str {
+  :hidden => "."
+  :empty  => ", empty-handed."
+  :brooch => ", with the brooch!"
+}
