@@ -1,11 +1,17 @@
 // The state of a sitting at the game, and what the player can do to it. Nothing here knows about
 // the screen or the clock.
 import random
+import ./guests { Guest }
 import ./party { Party }
 import ./round { Round }
 import ./steering { Steering }
 
-pub data App { round: Round, steering: Steering = Steering() }
+pub data App {
+  round: Round,
+  steering: Steering = Steering(),
+  // The guest whose cloud the player has picked out from the others.
+  followed: Guest? = none,
+}
 
 pub fn App.new(seed: Int) -> App {
   var rng = random.new(seed)
@@ -14,4 +20,8 @@ pub fn App.new(seed: Int) -> App {
 
 pub fn App.tick(edit self) {
   if not @round.is_over() { @round.advance(@steering.next_turn()) }
+}
+
+pub fn App.toggle_following(edit self, guest: Guest) {
+  @followed = if @followed == guest { none } else { guest }
 }

@@ -8,10 +8,17 @@ import ./paint { amber, color_of, ink, muted, night, paper, words }
 import ./room { Tile }
 import ./round { Round }
 
-pub fn draw(round: Round) -> Frame {
+// If a guest is being followed, theirs is the only cloud on the floor.
+pub fn draw(round: Round, followed: Guest?) -> Frame {
   var frame = floor_plan.furnished("Dining room", tile => {
     if round.look.sights.has(tile) { floor_plan.beam_light(tile, round.battery()) } else { 0 }
   })
+
+  for tile in room.floor {
+    if round.look.sights.has(tile) { continue }
+    shown = round.notebook.candidates(tile).filter(guest => followed is none or followed == guest)
+    floor_plan.put_cloud(edit frame, tile, shown)
+  }
 
   for tile, sight in round.look.sights {
     match sight {

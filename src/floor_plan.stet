@@ -12,12 +12,32 @@ const wood = rgb(0x241812)
 const upholstery = rgb(0x9a6a48)
 
 pub fn put(edit frame: Frame, tile: Tile, picture: Str, style: Style) {
-  frame.put(1 + 2 * (tile.x + half_width), 1 + tile.y + half_height, picture, style)
+  frame.put(column_of(tile), row_of(tile), picture, style)
 }
+
+fn column_of(tile: Tile) -> Int { 1 + 2 * (tile.x + half_width) }
+fn row_of(tile: Tile) -> Int { 1 + tile.y + half_height }
 
 pub fn put_face(edit frame: Frame, tile: Tile, guest: Guest, has_brooch: Bool) {
   picture: Text = if has_brooch { "{guest.title[..1]}◆" } else { guest.title[..2] }
   put(edit frame, tile, picture, ink(night, on: color_of(guest), bold: true))
+}
+
+// Shades a tile where these guests could be. One has their own color, and a mixture is gray.
+pub fn put_cloud(edit frame: Frame, tile: Tile, guests: [Guest]) {
+  if guests.is_empty() { return }
+  color = if guests is [only] { color_of(only) } else { muted }
+  shade = night.toward(color, 20)
+  if tile.chair() is not none {
+    return put(edit frame, tile, "[]", ink(color, on: shade, bold: true))
+  }
+
+  put(edit frame, tile, if guests.size > 2 { "· " } else { "  " }, ink(muted, on: shade))
+  if guests.size > 2 { return }
+  for i, guest in guests {
+    style = ink(night.toward(color_of(guest), 60), on: shade)
+    frame.put(column_of(tile) + i, row_of(tile), "{guest.initial}", style)
+  }
 }
 
 // The room with nobody in it. `light` says how brightly each tile is lit.

@@ -1,7 +1,10 @@
-// Puts the whole screen together: a heading, the room, a caption and a line of help.
+// Puts the whole screen together: a heading, the room, a page beside it, a caption and a line of
+// help.
 import extra/tui { Frame, Run }
 import ./app { App }
 import ./dark_room
+import ./floor_plan
+import ./notebook_page
 import ./paint { amber, muted, paper, words }
 import ./round { Round, last_tick }
 
@@ -12,12 +15,14 @@ pub fn draw(app: App) -> Frame {
   var frame = paint.blank(columns, rows)
   frame.put_row(1, 0, [words("SIX SUSPECTS, ONE FLASHLIGHT", amber, bold: true)])
   frame.put_row(32, 0, countdown(app.round))
-  frame.put_frame(0, 1, dark_room.draw(app.round))
+  frame.put_frame(0, 1, dark_room.draw(app.round, app.followed))
+  frame.put_frame(floor_plan.columns, 1, notebook_page.draw(app.round.notebook, app.followed))
   frame.put_row(1, rows - 2, dark_room.caption(app.round))
   frame.put_row(1, rows - 1, help([
     ("←→", "turn"),
     ("1-8", "aim"),
     ("Space", if app.steering.is_sweeping() { "stop " } else { "sweep" }),
+    ("a-f", "follow a guest"),
     ("q", "quit"),
   ]))
 

@@ -2,6 +2,7 @@
 import extra/term_ui as ui
 import extra/tui { Frame }
 import ./app { App }
+import ./guests { Guest }
 import ./paint
 import ./room { Chair }
 import ./round
@@ -21,6 +22,7 @@ pub fn show(edit app: App) {
 
     if ui.every("tick", round.tick_time) { app.tick() }
     steer(edit app)
+    if pressed_guest() is some(guest) { app.toggle_following(guest) }
     ui.canvas((edit frame) => center(edit frame, screen.draw(app)))
   })
 }
@@ -39,4 +41,8 @@ fn steer(edit app: App) {
       app.steering.aim(app.round.heading(), chair)
     }
   }
+}
+
+fn pressed_guest() -> Guest? {
+  Guest.all.first_where(guest => ui.is_pressed(:char(guest.initial)))
 }

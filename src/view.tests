@@ -63,3 +63,13 @@ test "a screen of any size can be drawn, and q quits it" (columns: u8, rows: u8)
   player.press("q")
   expect player.session.has_quit()
 }
+
+test "clouds spread over the floor, and a letter picks one out" {
+  var player = Player(1)
+  player.wait(1200ms)
+  expect player.screen().contains("a a a") and player.screen().contains("b b b")
+  player.press("a")
+  expect player.screen().contains("a a a") and not player.screen().contains("b b b")
+  player.press("a")
+  expect player.screen().contains("b b b")
+}
