@@ -1,0 +1,83 @@
+// The player's answer when the power returns, and how it's marked.
+import ./guests { Guest, Scene }
+import ./room { Chair }
+
+pub type Question = who_sits_in(Chair) | who_has_the_brooch
+pub data Line { question: Question, name: Guest? = none }
+
+// There's a line for each chair that's taken, and a last one for the brooch.
+pub type Answer { pub readonly lines: List<Line>, pub readonly cursor: Size = 0 }
+  claim @cursor < @lines.size
+
+pub fn Answer.new(truth: Scene) -> Answer {
+  taken = Chair.all.filter(chair => truth.places.has(chair.tile))
+  var lines = taken.map(chair => Line { question: :who_sits_in(chair) })
+  lines.push(Line { question: :who_has_the_brooch })
+  Answer { lines }
+}
+
+pub fn Answer.question(self) -> Question { @lines[@cursor].question }
+
+pub fn Answer.move_cursor(edit self, by: Int) { @cursor = (@cursor + by).floor_mod(@lines.size) }
+
+// Does nothing if the chair is empty.
+pub fn Answer.select(edit self, chair: Chair) {
+  if @lines.find_where(line => line.question == :who_sits_in(chair)) is some(at) { @cursor = at }
+}
+
+pub fn Answer.erase(edit self) { @lines[@cursor].name = none }
+
+// Writes a name on the current line, and moves on to the next blank one. A guest has only one
+// chair, so naming them for this one takes them out of any other.
+pub fn Answer.name(edit self, guest: Guest) {
+  if @question() is :who_sits_in(_) {
+    for edit line in @lines {
+      if line.seats(guest) { line.name = none }
+    }
+  }
+
+  @lines[@cursor].name = guest
+  for _ in 0..@lines.size {
+    @move_cursor(1)
+    if @lines[@cursor].name is none { return }
+  }
+}
+
+pub fn Line.seats(self, guest: Guest) -> Bool { @question is :who_sits_in(_) and @name == guest }
+
+pub fn Answer.is_complete(self) -> Bool { @lines.all(line => line.name is not none) }
+
+// The right name for a question, or none if it asks about an empty chair.
+pub fn Question.solution(self, truth: Scene) -> Guest? {
+  match self {
+    :who_sits_in(chair) => Guest.all.first_where(guest => truth.place(guest) == chair.tile)
+    :who_has_the_brooch => truth.thief
+  }
+}
+
+pub fn Line.is_right(self, truth: Scene) -> Bool {
+  claim result
+      == (@name is some(guest) and match @question {
+        :who_sits_in(chair) => truth.place(guest) == chair.tile
+        :who_has_the_brooch => truth.thief == guest
+      })
+    or has_shared_tile(truth)
+
+  @name is not none and @name == @question.solution(truth)
+}
+
+spec fn has_shared_tile(scene: Scene) -> Bool {
+  any guest: Guest {
+    any other: Guest { guest != other and scene.place(guest) == scene.place(other) }
+  }
+}
+
+pub data Score { seats: Int, has_caught_thief: Bool }
+
+pub fn Answer.score(self, truth: Scene) -> Score {
+  right = @lines.filter(line => line.is_right(truth))
+  Score {
+    seats: right.count(line => line.question is :who_sits_in(_)),
+    has_caught_thief: right.any(line => line.question is :who_has_the_brooch),
+  }
+}
