@@ -47,6 +47,13 @@ pub fn Line.seats(self, guest: Guest) -> Bool { @question is :who_sits_in(_) and
 
 pub fn Answer.is_complete(self) -> Bool { @lines.all(line => line.name is not none) }
 
+pub fn Question.label(self) -> Text {
+  match self {
+    :who_sits_in(chair) => "Chair {chair.number}"
+    :who_has_the_brooch => "Brooch"
+  }
+}
+
 // The right name for a question, or none if it asks about an empty chair.
 pub fn Question.solution(self, truth: Scene) -> Guest? {
   match self {

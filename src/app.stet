@@ -1,12 +1,16 @@
 // The state of a sitting at the game, and what the player can do to it. Nothing here knows about
 // the screen or the clock.
 import random
+import ./answer { Answer }
 import ./guests { Guest }
 import ./party { Party }
 import ./round { Round }
 import ./steering { Steering }
 
+pub type Stage = dark | naming(Answer)
+
 pub data App {
+  stage: Stage = :dark,
   round: Round,
   steering: Steering = Steering(),
   // The guest whose cloud the player has picked out from the others.
@@ -19,7 +23,13 @@ pub fn App.new(seed: Int) -> App {
 }
 
 pub fn App.tick(edit self) {
-  if not @round.is_over() { @round.advance(@steering.next_turn()) }
+  match @stage {
+    :dark => {
+      @round.advance(@steering.next_turn())
+      if @round.is_over() { @stage = :naming(Answer(@round.truth())) }
+    }
+    :naming(_) => {}
+  }
 }
 
 pub fn App.toggle_following(edit self, guest: Guest) {

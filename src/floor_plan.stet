@@ -79,6 +79,9 @@ pub fn ground(tile: Tile, light: Percent) -> Rgb {
 // Light that's at least this bright is drawn with a texture, so that it shows without colors too.
 const beam_edge = 30
 
+// How bright the room is with the power on.
+pub const house_lights = 22
+
 // How bright the beam looks on a tile that it reaches. It fades with distance and with the battery.
 pub fn beam_light(tile: Tile, battery: Percent) -> Percent {
   distance = (tile.x * tile.x + tile.y * tile.y).isqrt()

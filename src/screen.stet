@@ -1,9 +1,10 @@
-// Puts the whole screen together: a heading, the room, a page beside it, a caption and a line of
-// help.
+// Puts the whole screen together, for each stage of the game.
 import extra/tui { Frame, Run }
+import ./answer { Answer }
 import ./app { App }
 import ./dark_room
 import ./floor_plan
+import ./naming_page
 import ./notebook_page
 import ./paint { amber, muted, paper, words }
 import ./round { Round, last_tick }
@@ -11,22 +12,48 @@ import ./round { Round, last_tick }
 pub const columns = 80
 pub const rows = 24
 
+// The status goes beside the title, the page beside the room, and the caption and keys below them.
+data Parts { status: List<Run>, room: Frame, page: Frame, caption: List<Run>, keys: List<Run> }
+
 pub fn draw(app: App) -> Frame {
+  parts = match app.stage {
+    :dark => dark_parts(app)
+    :naming(answer) => naming_parts(app, answer)
+  }
+
   var frame = paint.blank(columns, rows)
   frame.put_row(1, 0, [words("SIX SUSPECTS, ONE FLASHLIGHT", amber, bold: true)])
-  frame.put_row(32, 0, countdown(app.round))
-  frame.put_frame(0, 1, dark_room.draw(app.round, app.followed))
-  frame.put_frame(floor_plan.columns, 1, notebook_page.draw(app.round.notebook, app.followed))
-  frame.put_row(1, rows - 2, dark_room.caption(app.round))
-  frame.put_row(1, rows - 1, help([
-    ("←→", "turn"),
-    ("1-8", "aim"),
-    ("Space", if app.steering.is_sweeping() { "stop " } else { "sweep" }),
-    ("a-f", "follow a guest"),
-    ("q", "quit"),
-  ]))
-
+  frame.put_row(32, 0, parts.status)
+  frame.put_frame(0, 1, parts.room)
+  frame.put_frame(floor_plan.columns, 1, parts.page)
+  frame.put_row(1, rows - 2, parts.caption)
+  frame.put_row(1, rows - 1, parts.keys + help([("q", "quit")]))
   frame
+}
+
+fn dark_parts(app: App) -> Parts {
+  Parts {
+    status: countdown(app.round),
+    room: dark_room.draw(app.round, app.followed),
+    page: notebook_page.draw(app.round.notebook, app.followed),
+    caption: dark_room.caption(app.round),
+    keys: help([
+      ("←→", "turn"),
+      ("1-8", "aim"),
+      ("Space", if app.steering.is_sweeping() { "stop " } else { "sweep" }),
+      ("a-f", "follow a guest"),
+    ]),
+  }
+}
+
+fn naming_parts(app: App, answer: Answer) -> Parts {
+  Parts {
+    status: [words("The power is back!", bold: true)],
+    room: naming_page.draw_room(answer),
+    page: naming_page.draw(answer, app.round.notebook),
+    caption: naming_page.caption(answer),
+    keys: help([("a-f", "name"), ("↑↓ 1-8", "choose a line"), ("Backspace", "erase")]),
+  }
 }
 
 fn countdown(round: Round) -> List<Run> {

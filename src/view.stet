@@ -21,8 +21,11 @@ pub fn show(edit app: App) {
     }
 
     if ui.every("tick", round.tick_time) { app.tick() }
-    steer(edit app)
-    if pressed_guest() is some(guest) { app.toggle_following(guest) }
+    match app.stage {
+      :dark => dark_keys(edit app)
+      :naming(_) => naming_keys(edit app)
+    }
+
     ui.canvas((edit frame) => center(edit frame, screen.draw(app)))
   })
 }
@@ -32,17 +35,31 @@ fn center(edit frame: Frame, game: Frame) {
   frame.put_frame((frame.columns - game.columns) / 2, (frame.rows - game.rows) / 2, game)
 }
 
-fn steer(edit app: App) {
+fn dark_keys(edit app: App) {
   if ui.is_pressed(:left) { app.steering.nudge(:counterclockwise) }
   if ui.is_pressed(:right) { app.steering.nudge(:clockwise) }
   if ui.is_pressed(:char(' ')) { app.steering.toggle_sweep() }
-  for chair in Chair.all {
-    if ui.is_pressed(:char(Char(u8('0' + chair.number)))) {
-      app.steering.aim(app.round.heading(), chair)
-    }
+  if pressed_chair() is some(chair) { app.steering.aim(app.round.heading(), chair) }
+  if pressed_guest() is some(guest) { app.toggle_following(guest) }
+}
+
+fn naming_keys(edit app: App) {
+  if edit app.stage is :naming(answer) {
+    if ui.is_pressed(:up) { answer.move_cursor(-1) }
+    if ui.is_pressed(:down) { answer.move_cursor(1) }
+    if ui.is_pressed(:backspace) { answer.erase() }
+    if pressed_chair() is some(chair) { answer.select(chair) }
+    if pressed_guest() is some(guest) { answer.name(guest) }
   }
 }
 
+fn pressed_chair() -> Chair? {
+  Chair.all.first_where(chair => ui.is_pressed(:char(Char(u8('0' + chair.number)))))
+}
+
+// The names are shown with capitals, so those work too.
 fn pressed_guest() -> Guest? {
-  Guest.all.first_where(guest => ui.is_pressed(:char(guest.initial)))
+  Guest.all.first_where(guest => {
+    ui.is_pressed(:char(guest.initial)) or ui.is_pressed(:char(Char(guest.title[0])))
+  })
 }

@@ -1,6 +1,8 @@
 // These play the game by its keys, in a Session, which runs the view with no terminal.
 const left = "\x1b[D"
 const right = "\x1b[C"
+const up = "\x1b[A"
+const backspace = "\x7f"
 
 type Player { app: App, session: ui.Session }
 
@@ -24,6 +26,12 @@ fn Player.wait(edit self, time: Duration) {
     @session.advance(round.tick_time)
     _ = @screen()
   }
+}
+
+// Lets the rest of the blackout go by, without drawing it.
+fn Player.wait_for_power(edit self) {
+  while @app.stage is :dark { @app.tick() }
+  _ = @screen()
 }
 
 test "the arrows, the digits and Space turn the beam" {
@@ -72,4 +80,16 @@ test "clouds spread over the floor, and a letter picks one out" {
   expect player.screen().contains("a a a") and not player.screen().contains("b b b")
   player.press("a")
   expect player.screen().contains("b b b")
+}
+
+test "when the power returns, letters name the guests in turn" {
+  var player = Player(1)
+  player.wait_for_power()
+  expect player.screen().contains("The power is back!") and player.screen().count("______") == 7
+  player.press("fEdcba")
+  expect player.screen().contains("Who has the brooch?") and player.screen().count("______") == 1
+  player.press("a")
+  expect player.screen().contains("Press Enter")
+  player.press(up + backspace)
+  expect player.screen().contains("Who is in chair") and player.screen().count("______") == 1
 }

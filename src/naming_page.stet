@@ -1,0 +1,82 @@
+// The screen on which the player names who sits where. It shows which chairs are taken, what the
+// notebook says and what the player has written, and is never given the truth.
+import extra/tui { Frame, Run }
+import ./answer { Answer, Question }
+import ./floor_plan
+import ./guests { Guest }
+import ./notebook { Notebook }
+import ./notebook_page
+import ./paint { amber, faint, ink, muted, night, paper, words }
+
+pub fn draw_room(answer: Answer) -> Frame {
+  var frame = floor_plan.furnished("Dining room", tile => {
+    is_asked_about = answer.question() is :who_sits_in(chair)
+      and (tile.x - chair.tile.x).abs() <= 1
+      and (tile.y - chair.tile.y).abs() <= 1
+    if is_asked_about { 90 } else { floor_plan.house_lights }
+  })
+
+  for line in answer.lines {
+    :who_sits_in(chair) = line.question else continue
+    if line.name is some(guest) {
+      floor_plan.put_face(edit frame, chair.tile, guest, has_brooch: false)
+    } else {
+      floor_plan.put(edit frame, chair.tile, "??", ink(night, on: paper, bold: true))
+    }
+  }
+
+  frame
+}
+
+pub fn draw(answer: Answer, notebook: Notebook) -> Frame {
+  var frame = paint.boxed("Who sits where?", notebook_page.columns, floor_plan.rows)
+  frame.put_row(2, 2, [words("Everyone is hiding behind")])
+  frame.put_row(2, 3, [words("a menu. Name them.")])
+  frame.put_row(12, 5, [words("Could be  You say", muted)])
+  for i, line in answer.lines {
+    row = 7 + 2 * i
+    is_current = i == answer.cursor
+    frame.put_row(2, row, [
+      words(if is_current { "▶ " } else { "  " }, amber),
+      words(line.question.label(), if is_current { amber } else { paper }),
+    ])
+
+    frame.put_row(12, row, Guest.all.map(guest => {
+      if could_be(notebook, line.question, guest) {
+        paint.initial(guest)
+      } else {
+        words("·", faint)
+      }
+    }))
+
+    frame.put_row(22, row, [
+      if line.name is some(guest) { paint.name(guest) } else { words("______", faint) },
+    ])
+  }
+
+  frame
+}
+
+fn could_be(notebook: Notebook, question: Question, guest: Guest) -> Bool {
+  match question {
+    :who_sits_in(chair) => notebook.could_be_at(guest, chair.tile)
+    :who_has_the_brooch => notebook.suspects.has(guest)
+  }
+}
+
+// Asks the current question, and dims the guests who've already been given a chair.
+pub fn caption(answer: Answer) -> List<Run> {
+  if answer.is_complete() {
+    return [words("Sure? Press Enter to lower the menus.", amber)]
+  }
+
+  prompt: Text = match answer.question() {
+    :who_sits_in(chair) => "Who is in chair {chair.number}?"
+    :who_has_the_brooch => "Who has the brooch?"
+  }
+
+  [words(prompt)] + Guest.all.flat_map(guest => {
+    is_used = answer.question() is :who_sits_in(_) and answer.lines.any(line => line.seats(guest))
+    [words("  "), if is_used { words(guest.title, faint) } else { paint.name(guest) }]
+  })
+}
