@@ -63,14 +63,19 @@ pub fn Question.solution(self, truth: Scene) -> Guest? {
 }
 
 pub fn Line.is_right(self, truth: Scene) -> Bool {
-  claim result
-      == (@name is some(guest) and match @question {
-        :who_sits_in(chair) => truth.place(guest) == chair.tile
-        :who_has_the_brooch => truth.thief == guest
-      })
-    or has_shared_tile(truth)
+  // No two guests share a tile when the power returns.
+  claim if not has_shared_tile(truth) {
+    result == (@name is some(guest) and is_true_answer(@question, guest, truth))
+  }
 
   @name is not none and @name == @question.solution(truth)
+}
+
+spec fn is_true_answer(question: Question, guest: Guest, truth: Scene) -> Bool {
+  match question {
+    :who_sits_in(chair) => truth.place(guest) == chair.tile
+    :who_has_the_brooch => truth.thief == guest
+  }
 }
 
 spec fn has_shared_tile(scene: Scene) -> Bool {
