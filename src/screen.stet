@@ -7,6 +7,8 @@ import ./floor_plan
 import ./naming_page
 import ./notebook_page
 import ./paint { amber, muted, paper, words }
+import ./replay { Replay }
+import ./replay_page
 import ./round { Round, last_tick }
 
 pub const columns = 80
@@ -19,6 +21,7 @@ pub fn draw(app: App) -> Frame {
   parts = match app.stage {
     :dark => dark_parts(app)
     :naming(answer) => naming_parts(app, answer)
+    :verdict(answer, replay) => verdict_parts(app, answer, replay)
   }
 
   var frame = paint.blank(columns, rows)
@@ -53,6 +56,20 @@ fn naming_parts(app: App, answer: Answer) -> Parts {
     page: naming_page.draw(answer, app.round.notebook),
     caption: naming_page.caption(answer),
     keys: help([("a-f", "name"), ("↑↓ 1-8", "choose a line"), ("Backspace", "erase")]),
+  }
+}
+
+fn verdict_parts(app: App, answer: Answer, replay: Replay) -> Parts {
+  Parts {
+    status: countdown(replay.round()),
+    room: replay_page.draw_room(replay, app.followed),
+    page: replay_page.draw_verdict(answer, replay.ending()),
+    caption: replay_page.caption(answer, replay.ending()),
+    keys: help([
+      ("Space", if replay.is_playing { "pause" } else { "play " }),
+      ("←→", "step"),
+      ("a-f", "follow a guest"),
+    ]),
   }
 }
 

@@ -24,6 +24,7 @@ pub fn show(edit app: App) {
     match app.stage {
       :dark => dark_keys(edit app)
       :naming(_) => naming_keys(edit app)
+      :verdict(_, _) => verdict_keys(edit app)
     }
 
     ui.canvas((edit frame) => center(edit frame, screen.draw(app)))
@@ -51,6 +52,18 @@ fn naming_keys(edit app: App) {
     if pressed_chair() is some(chair) { answer.select(chair) }
     if pressed_guest() is some(guest) { answer.name(guest) }
   }
+
+  if ui.is_pressed(:enter) { app.submit() }
+}
+
+fn verdict_keys(edit app: App) {
+  if edit app.stage is :verdict(_, replay) {
+    if ui.is_pressed(:char(' ')) { replay.toggle_playing() }
+    if ui.is_pressed(:left) { replay.step(-1) }
+    if ui.is_pressed(:right) { replay.step(1) }
+  }
+
+  if pressed_guest() is some(guest) { app.toggle_following(guest) }
 }
 
 fn pressed_chair() -> Chair? {

@@ -1,4 +1,7 @@
 // These play the game by its keys, in a Session, which runs the view with no terminal.
+import ./guests { Scene }
+import ./replay { Replay }
+
 const left = "\x1b[D"
 const right = "\x1b[C"
 const up = "\x1b[A"
@@ -32,6 +35,17 @@ fn Player.wait(edit self, time: Duration) {
 fn Player.wait_for_power(edit self) {
   while @app.stage is :dark { @app.tick() }
   _ = @screen()
+}
+
+// The keys that name the guest in each chair, and then the thief.
+fn right_answer(truth: Scene) -> Text {
+  seated = Chair.all.flat_map(chair => truth.guests_at(chair.tile))
+  (seated + [truth.thief]).map(guest => "{guest.initial}").join("")
+}
+
+fn Player.replay(self) -> Replay {
+  :verdict(_, replay) = @app.stage else panic("there's no replay yet")
+  replay
 }
 
 test "the arrows, the digits and Space turn the beam" {
@@ -92,4 +106,67 @@ test "when the power returns, letters name the guests in turn" {
   expect player.screen().contains("Press Enter")
   player.press(up + backspace)
   expect player.screen().contains("Who is in chair") and player.screen().count("______") == 1
+}
+
+test "the right answer is flawless, and Enter waits for the whole of it" {
+  var player = Player(each(0..5))
+  player.wait_for_power()
+  keys = right_answer(player.app.round.truth())
+  player.press(keys[..6] + "\r")
+  expect player.app.stage is :naming(_)
+  player.press(keys[6..] + "\r")
+  expect player.screen().contains("A flawless case!") and player.screen().count("✓") == 7
+  expect player.screen().contains("{player.app.round.truth().thief.title} sighs")
+}
+
+test "two swapped guests and the wrong thief are marked wrong" {
+  var player = Player(1)
+  player.wait_for_power()
+  truth = player.app.round.truth()
+  keys = right_answer(truth)
+  innocent = if truth.thief == :ada { "b" } else { "a" }
+  player.press("{keys[1..2]}{keys[..1]}{keys[2..6]}{innocent}\r")
+  expect player.screen().contains("4 of 6 seats") and player.screen().count("✗") == 3
+  expect player.screen().contains("{truth.thief.title} slips away")
+}
+
+test "the replay draws each guest where they really were, and stops at the end" {
+  var player = Player(2), lived = List<Scene>()
+  player.press(" ")
+  while player.app.stage is :dark {
+    lived.push(player.app.round.truth())
+    player.app.tick()
+  }
+
+  lived.push(player.app.round.truth())
+  player.press("abcdefa\r")
+  for tick in 0..=round.last_tick by 2 {
+    expect player.replay().round().truth() == lived[tick]
+    lines = player.screen().lines().map(line => line.char_list())
+    for guest in Guest.all {
+      tile = lived[tick].place(guest)
+      shown = lines[tile.y + 11][2 * tile.x + 23]
+      expect lived[tick].guests_at(tile).any(there => Char(there.title[0]) == shown)
+    }
+
+    player.wait(round.tick_time)
+  }
+
+  expect not player.replay().is_playing and player.replay().round().is_over()
+}
+
+test "the replay can be paused, stepped and started again" {
+  var player = Player(1)
+  player.wait_for_power()
+  player.press("abcdefa\r")
+  player.wait(1s)
+  player.press(" ")
+  player.wait(1s)
+  expect player.replay().round().tick == 20
+  player.press(right)
+  expect player.replay().round().tick == 26
+  player.press(left.repeat(9))
+  expect player.replay().round().tick == 0
+  player.press(right.repeat(99) + " ")
+  expect player.replay().round().tick == 0 and player.replay().is_playing
 }

@@ -1,0 +1,92 @@
+// The last screen: the true movements under the player's own beam, beside the marked answer.
+import extra/tui { Frame, Run }
+import ./answer { Answer }
+import ./floor_plan
+import ./guests { Guest, Scene, guest_count }
+import ./notebook_page
+import ./paint { Percent, amber, color_of, ink, muted, night, rgb, words }
+import ./replay { Replay }
+import ./room { Tile }
+import ./round { Round, last_tick, ticks_per_step }
+
+const trail_ticks = 8 * ticks_per_step
+const gloom = 8
+const right_color = rgb(0x7be08a)
+const wrong_color = rgb(0xff7070)
+
+// A guest who's being followed shows their whole trail, and the cloud that the notebook had.
+pub fn draw_room(replay: Replay, followed: Guest?) -> Frame {
+  then = replay.round()
+  var frame = floor_plan.furnished("What really happened", tile => light_on(then, tile))
+  if followed is some(guest) {
+    for tile in then.notebook.cloud(guest) { floor_plan.put_cloud(edit frame, tile, [guest]) }
+  }
+
+  for guest in Guest.all {
+    if followed is not none and followed != guest { continue }
+    for tile in replay.footprints(
+      guest,
+      if followed is none { trail_ticks } else { last_tick + 1 },
+    ) {
+      floor_plan.put(
+        edit frame,
+        tile,
+        "••",
+        ink(color_of(guest), on: night.toward(color_of(guest), 20)),
+      )
+    }
+  }
+
+  // Where two guests share a tile, the one who's being followed goes on top.
+  truth = then.truth()
+  for guest in Guest.all.sorted_by(each => followed == each) {
+    floor_plan.put_face(edit frame, truth.place(guest), guest, has_brooch: guest == truth.thief)
+  }
+
+  frame
+}
+
+fn light_on(then: Round, tile: Tile) -> Percent {
+  if then.look.sights.has(tile) { floor_plan.beam_light(tile, then.battery()) } else { gloom }
+}
+
+pub fn draw_verdict(answer: Answer, truth: Scene) -> Frame {
+  score = answer.score(truth)
+  var frame = paint.boxed("Verdict", notebook_page.columns, floor_plan.rows)
+  frame.put_row(2, 2, [words(rank(score.seats, score.has_caught_thief), amber, bold: true)])
+  frame.put_row(2, 3, [words("{score.seats} of {guest_count} seats right.")])
+  frame.put_row(12, 5, [words("You said  It was", muted)])
+  for i, line in answer.lines {
+    row = 7 + 2 * i
+    mark = if line.is_right(truth) {
+      words("✓ ", right_color, bold: true)
+    } else {
+      words("✗ ", wrong_color, bold: true)
+    }
+
+    frame.put_row(2, row, [mark, words(line.question.label())])
+    if line.name is some(guest) { frame.put_row(12, row, [paint.name(guest)]) }
+    if line.question.solution(truth) is some(guest) { frame.put_row(22, row, [paint.name(guest)]) }
+  }
+
+  frame
+}
+
+table rank(seats: Int, has_caught_thief: Bool) -> Str {
+  6     | true  => "A flawless case!"
+  6     | false => "Sharp eyes, wrong arrest."
+  4..=5 | true  => "Good enough for a jury."
+  _     | true  => "Right thief, muddled story."
+  4..=5 | false => "Close, but no brooch."
+  _     | false => "Left in the dark."
+}
+
+pub fn caption(answer: Answer, truth: Scene) -> List<Run> {
+  ending = if answer.score(truth).has_caught_thief {
+    " sighs, and hands over the brooch."
+  } else {
+    " slips away into the night with the brooch."
+  }
+
+  [words("◆ ", amber), paint.name(truth.thief), words(ending)]
+}
