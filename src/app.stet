@@ -1,39 +1,60 @@
 // The state of a sitting at the game, and what the player can do to it. Nothing here knows about
 // the screen or the clock.
-import random
+import random { Rng }
 import ./answer { Answer }
 import ./guests { Guest }
-import ./party { Party }
+import ./party { Party, Walkers }
 import ./replay { Film, Replay }
 import ./round { Round }
 import ./steering { Steering }
 
-pub type Stage = dark | naming(Answer) | verdict(Answer, Replay)
+// The levels of difficulty.
+pub table Evening | title: Str     | max_walkers: Walkers {
+  quiet_supper    | "Quiet supper" | 1
+  dinner_party    | "Dinner party" | 3
+  pandemonium     | "Pandemonium"  | 6
+}
+
+pub type Stage = briefing | dark | paused | naming(Answer) | verdict(Answer, Replay)
 
 pub data App {
-  stage: Stage = :dark,
+  rng: Rng,
+  evening: Evening,
   round: Round,
+  stage: Stage = :briefing,
   // The round as it stood at each tick so far.
-  film: Film,
+  film: Film = [],
   steering: Steering = Steering(),
   // The guest whose cloud the player has picked out from the others.
   followed: Guest? = none,
 }
 
-pub fn App.new(seed: Int) -> App {
-  var rng = random.new(seed)
-  round = Round(Party(edit rng, 3))
-  App { round, film: [Frozen.of(round)] }
+pub fn App.new(seed: Int) -> App { briefed(random.new(seed), :dinner_party) }
+
+fn briefed(take rng: Rng, evening: Evening) -> App {
+  round = Round(Party(edit rng, evening.max_walkers))
+  App { rng, evening, round }
+}
+
+pub fn App.next_case(edit self) { self = briefed(@rng, @evening) }
+
+pub fn App.change_evening(edit self, by: Int) {
+  self = briefed(@rng, Evening.all[(Int(@evening) + by).floor_mod(Evening.all.size)])
+}
+
+pub fn App.start(edit self) {
+  @film = [Frozen.of(@round)]
+  @stage = :dark
 }
 
 pub fn App.tick(edit self) {
   match edit @stage {
+    :briefing | :paused | :naming(_) => {}
     :dark => {
       @round.advance(@steering.next_turn())
       @film.push(Frozen.of(@round))
       if @round.is_over() { @stage = :naming(Answer(@round.truth())) }
     }
-    :naming(_) => {}
     :verdict(_, replay) => replay.tick()
   }
 }

@@ -2,6 +2,7 @@
 import extra/tui { Frame, Run }
 import ./answer { Answer }
 import ./app { App }
+import ./briefing_page
 import ./dark_room
 import ./floor_plan
 import ./naming_page
@@ -19,7 +20,9 @@ data Parts { status: List<Run>, room: Frame, page: Frame, caption: List<Run>, ke
 
 pub fn draw(app: App) -> Frame {
   parts = match app.stage {
+    :briefing => briefing_parts(app)
     :dark => dark_parts(app)
+    :paused => paused_parts(app)
     :naming(answer) => naming_parts(app, answer)
     :verdict(answer, replay) => verdict_parts(app, answer, replay)
   }
@@ -34,6 +37,16 @@ pub fn draw(app: App) -> Frame {
   frame
 }
 
+fn briefing_parts(app: App) -> Parts {
+  Parts {
+    status: countdown(app.round),
+    room: briefing_page.draw_room(app.round.notebook),
+    page: briefing_page.draw(),
+    caption: briefing_page.caption(app.evening),
+    keys: help([("Enter", "begin"), ("←→", "choose an evening")]),
+  }
+}
+
 fn dark_parts(app: App) -> Parts {
   Parts {
     status: countdown(app.round),
@@ -45,7 +58,16 @@ fn dark_parts(app: App) -> Parts {
       ("1-8", "aim"),
       ("Space", if app.steering.is_sweeping() { "stop " } else { "sweep" }),
       ("a-f", "follow a guest"),
+      ("p", "pause"),
     ]),
+  }
+}
+
+fn paused_parts(app: App) -> Parts {
+  Parts {
+    ..dark_parts(app),
+    caption: [words("Paused.", amber, bold: true)],
+    keys: help([("p", "go on"), ("a-f", "follow a guest"), ("n", "new case")]),
   }
 }
 
@@ -69,6 +91,7 @@ fn verdict_parts(app: App, answer: Answer, replay: Replay) -> Parts {
       ("Space", if replay.is_playing { "pause" } else { "play " }),
       ("←→", "step"),
       ("a-f", "follow a guest"),
+      ("n", "new case"),
     ]),
   }
 }

@@ -22,7 +22,9 @@ pub fn show(edit app: App) {
 
     if ui.every("tick", round.tick_time) { app.tick() }
     match app.stage {
+      :briefing => briefing_keys(edit app)
       :dark => dark_keys(edit app)
+      :paused => paused_keys(edit app)
       :naming(_) => naming_keys(edit app)
       :verdict(_, _) => verdict_keys(edit app)
     }
@@ -36,12 +38,25 @@ fn center(edit frame: Frame, game: Frame) {
   frame.put_frame((frame.columns - game.columns) / 2, (frame.rows - game.rows) / 2, game)
 }
 
+fn briefing_keys(edit app: App) {
+  if ui.is_pressed(:left) { app.change_evening(-1) }
+  if ui.is_pressed(:right) { app.change_evening(1) }
+  if ui.is_pressed(:enter) { app.start() }
+}
+
 fn dark_keys(edit app: App) {
   if ui.is_pressed(:left) { app.steering.nudge(:counterclockwise) }
   if ui.is_pressed(:right) { app.steering.nudge(:clockwise) }
   if ui.is_pressed(:char(' ')) { app.steering.toggle_sweep() }
   if pressed_chair() is some(chair) { app.steering.aim(app.round.heading(), chair) }
   if pressed_guest() is some(guest) { app.toggle_following(guest) }
+  if ui.is_pressed(:char('p')) { app.stage = :paused }
+}
+
+fn paused_keys(edit app: App) {
+  if pressed_guest() is some(guest) { app.toggle_following(guest) }
+  if ui.is_pressed(:char('p')) { app.stage = :dark }
+  if ui.is_pressed(:char('n')) { app.next_case() }
 }
 
 fn naming_keys(edit app: App) {
@@ -64,6 +79,7 @@ fn verdict_keys(edit app: App) {
   }
 
   if pressed_guest() is some(guest) { app.toggle_following(guest) }
+  if ui.is_pressed(:char('n')) { app.next_case() }
 }
 
 fn pressed_chair() -> Chair? {

@@ -1,6 +1,7 @@
 // These play the game by its keys, in a Session, which runs the view with no terminal.
 import ./guests { Scene }
 import ./replay { Replay }
+import ./room { Tile }
 
 const left = "\x1b[D"
 const right = "\x1b[C"
@@ -9,9 +10,16 @@ const backspace = "\x7f"
 
 type Player { app: App, session: ui.Session }
 
-fn Player.new(seed: Int) -> Player {
+fn at_briefing(seed: Int) -> Player {
   var player = Player { app: App(seed), session: ui.Session.new((80, 24)) }
   _ = player.screen()
+  player
+}
+
+// A player whose round has just begun.
+fn Player.new(seed: Int) -> Player {
+  var player = at_briefing(seed)
+  player.press("\r")
   player
 }
 
@@ -41,6 +49,11 @@ fn Player.wait_for_power(edit self) {
 fn right_answer(truth: Scene) -> Text {
   seated = Chair.all.flat_map(chair => truth.guests_at(chair.tile))
   (seated + [truth.thief]).map(guest => "{guest.initial}").join("")
+}
+
+// The first of the two characters that are drawn for a tile.
+fn letter_on(drawn: Str, tile: Tile) -> Char {
+  drawn.lines()[tile.y + 11].char_list()[2 * tile.x + 23]
 }
 
 fn Player.replay(self) -> Replay {
@@ -142,10 +155,10 @@ test "the replay draws each guest where they really were, and stops at the end" 
   player.press("abcdefa\r")
   for tick in 0..=round.last_tick by 2 {
     expect player.replay().round().truth() == lived[tick]
-    lines = player.screen().lines().map(line => line.char_list())
+    drawn = player.screen()
     for guest in Guest.all {
       tile = lived[tick].place(guest)
-      shown = lines[tile.y + 11][2 * tile.x + 23]
+      shown = letter_on(drawn, tile)
       expect lived[tick].guests_at(tile).any(there => Char(there.title[0]) == shown)
     }
 
@@ -169,4 +182,35 @@ test "the replay can be paused, stepped and started again" {
   expect player.replay().round().tick == 0
   player.press(right.repeat(99) + " ")
   expect player.replay().round().tick == 0 and player.replay().is_playing
+}
+
+test "the briefing shows the roll call and all the rules, and the clock waits for Enter" {
+  var player = at_briefing(1)
+  player.wait(2s)
+  expect player.app.round.tick == 0 and player.screen().contains("who sits where.")
+  for guest in Guest.all {
+    expect letter_on(player.screen(), player.app.round.truth().place(guest)) == Char(guest.title[0])
+  }
+}
+
+test "the evening that's chosen is kept for the next case, which is a new one" {
+  var player = at_briefing(1)
+  player.press(right)
+  expect player.screen().contains("▶ Pandemonium")
+  player.press(right + "\r")
+  first = player.app.round.truth()
+  player.wait_for_power()
+  player.press("abcdefa\rn")
+  expect player.screen().contains("▶ Quiet supper")
+  expect player.app.round.tick == 0 and player.app.round.truth() != first
+}
+
+test "p stops the clock until it's pressed again" {
+  var player = Player(1)
+  player.press("p")
+  player.wait(2s)
+  expect player.app.round.tick == 0 and player.screen().contains("Paused")
+  player.press("p")
+  player.wait(2s)
+  expect player.app.round.tick == 20
 }

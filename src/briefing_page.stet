@@ -1,0 +1,56 @@
+// The first screen: the seating as the roll call found it, beside the rules.
+import extra/tui { Frame, Run }
+import ./app { Evening }
+import ./beam
+import ./floor_plan
+import ./notebook { Notebook }
+import ./notebook_page
+import ./paint { amber, muted, paper, words }
+import ./room { Chair }
+
+const rules = [
+  "The lights have failed, and a guest has the stolen brooch. You're on the table with a flashlight.",
+  "Sweep the room, or the notebook's paths will mix. Rest the beam on a ?? to make out the face.",
+  "Catch a face away from its chair to check for the ◆.",
+  "When the power returns, say who sits where.",
+]
+
+pub fn draw_room(notebook: Notebook) -> Frame {
+  var frame = floor_plan.furnished("Your roll call", tile => {
+    was_lit = Chair.all.any(chair => beam.cone(beam.heading_to(chair)).has(tile))
+    if was_lit { floor_plan.beam_light(tile, 0) } else { 0 }
+  })
+
+  for chair in Chair.all {
+    for guest in notebook.candidates(chair.tile) {
+      floor_plan.put_face(edit frame, chair.tile, guest, has_brooch: false)
+    }
+  }
+
+  frame
+}
+
+pub fn draw() -> Frame {
+  var frame = paint.boxed("The case", notebook_page.columns, floor_plan.rows)
+  var row = 2
+  for paragraph in rules {
+    for line in tui.wrap([words(paragraph)], notebook_page.columns - 4) {
+      frame.put_row(2, row, line)
+      row += 1
+    }
+
+    row += 1
+  }
+
+  frame
+}
+
+pub fn caption(chosen: Evening) -> List<Run> {
+  Evening.all.flat_map(evening => {
+    is_chosen = evening == chosen
+    [
+      words(if is_chosen { "▶ " } else { "  " }, amber),
+      words("{evening.title}  ", if is_chosen { amber } else { muted }, bold: is_chosen),
+    ]
+  }) + [words("({chosen.max_walkers} up on foot at once)", paper)]
+}
