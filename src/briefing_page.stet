@@ -1,7 +1,6 @@
 // The first screen: the seating as the roll call found it, beside the rules.
 import extra/tui { Frame, Run }
 import ./app { Evening }
-import ./beam
 import ./floor_plan
 import ./notebook { Notebook }
 import ./notebook_page
@@ -17,8 +16,7 @@ const rules = [
 
 pub fn draw_room(notebook: Notebook) -> Frame {
   var frame = floor_plan.furnished("Your roll call", tile => {
-    was_lit = Chair.all.any(chair => beam.cone(beam.heading_to(chair)).has(tile))
-    if was_lit { floor_plan.beam_light(tile, 0) } else { 0 }
+    if Chair.all.any(chair => floor_plan.is_around(chair, tile)) { :weak } else { :dark }
   })
 
   for chair in Chair.all {
@@ -52,5 +50,5 @@ pub fn caption(chosen: Evening) -> List<Run> {
       words(if is_chosen { "▶ " } else { "  " }, amber),
       words("{evening.title}  ", if is_chosen { amber } else { muted }, bold: is_chosen),
     ]
-  }) + [words("({chosen.max_walkers} up on foot at once)", paper)]
+  }) + [words("(at most {chosen.max_walkers} on foot)", paper)]
 }

@@ -4,16 +4,15 @@ import ./beam { full_exposure }
 import ./floor_plan { put }
 import ./guests { Guest }
 import ./look { Hands, Sight }
-import ./paint { amber, color_of, ink, muted, night, paper, words }
+import ./paint { amber, color_of, ink, muted, night, words }
 import ./room { Tile }
 import ./round { Round }
 
+const backdrop = floor_plan.Light.strong.floor
+
 // If a guest is being followed, theirs is the only cloud on the floor.
 pub fn draw(round: Round, followed: Guest?) -> Frame {
-  var frame = floor_plan.furnished("Dining room", tile => {
-    if round.look.sights.has(tile) { floor_plan.beam_light(tile, round.battery()) } else { 0 }
-  })
-
+  var frame = floor_plan.under_beam("Dining room", round)
   for tile in room.floor {
     if round.look.sights.has(tile) { continue }
     shown = round.notebook.candidates(tile).filter(guest => followed is none or followed == guest)
@@ -24,7 +23,7 @@ pub fn draw(round: Round, followed: Guest?) -> Frame {
     match sight {
       :nobody => {}
       :silhouette => draw_silhouette(edit frame, round, tile)
-      :crowd => put(edit frame, tile, "▙▟", ink(night, on: paper))
+      :crowd => put(edit frame, tile, "▙▟", ink(night, on: backdrop))
       :face(guest, hands) =>
         floor_plan.put_face(edit frame, tile, guest, has_brooch: hands == :brooch)
     }
@@ -40,10 +39,10 @@ fn draw_silhouette(edit frame: Frame, round: Round, tile: Tile) {
     return put(edit frame, tile, "▟▙", ink(color_of(guest)))
   }
 
-  put(edit frame, tile, "▟▙", ink(night, on: paper))
+  put(edit frame, tile, "▟▙", ink(night, on: backdrop))
   tag = Tile { x: tile.x, y: if tile.y > -room.half_height { tile.y - 1 } else { tile.y + 1 } }
   if round.look.sights.get(tag) is none | some(:nobody) {
-    put(edit frame, tag, "??", ink(night, on: paper, bold: true))
+    put(edit frame, tag, "??", ink(night, on: backdrop, bold: true))
   }
 }
 

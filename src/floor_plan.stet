@@ -1,15 +1,16 @@
 // The room from above, with two columns to a tile so that tiles come out square.
 import extra/tui { Frame, Style }
 import ./guests { Guest }
-import ./paint { Percent, Rgb, amber, color_of, ink, muted, night, paper, rgb }
+import ./paint { Rgb, amber, color_of, ink, muted, night, paper, rgb }
 import ./room { Chair, Tile, half_height, half_width }
+import ./round { Round }
 
 // These include the walls.
 pub const columns = 2 * (2 * half_width + 1) + 2
 pub const rows = 2 * half_height + 3
 
-const wood = rgb(0x241812)
-const upholstery = rgb(0x9a6a48)
+const wood = rgb(0x2a1610)
+const upholstery = rgb(0xc08c60)
 
 pub fn put(edit frame: Frame, tile: Tile, picture: Str, style: Style) {
   frame.put(column_of(tile), row_of(tile), picture, style)
@@ -40,50 +41,73 @@ pub fn put_cloud(edit frame: Frame, tile: Tile, guests: [Guest]) {
   }
 }
 
-// The room with nobody in it. `light` says how brightly each tile is lit.
-pub fn furnished(title: Str, light: fn(Tile) -> Percent) -> Frame {
+// Every shade is one of a terminal's 256 colors, or near a gray, since blends would come out in
+// stripes of different hues there.
+pub table Light | floor: Rgb    | table_top: Rgb | is_beam: Bool {
+  dark          | night         | wood           | false
+  house         | rgb(0x4a4640) | wood           | false
+  weak          | rgb(0xaf875f) | rgb(0x875f00)  | true
+  steady        | rgb(0xd7af5f) | rgb(0x875f00)  | true
+  strong        | rgb(0xffd787) | rgb(0xaf8700)  | true
+}
+
+// The room with nobody in it.
+pub fn furnished(title: Str, light_on: fn(Tile) -> Light) -> Frame {
   var frame = paint.boxed(title, columns, rows)
   for tile in room.all_tiles {
-    share = light(tile)
-    shade = ground(tile, share)
-    picture = if share >= beam_edge { "░░" } else { "  " }
-    put(edit frame, tile, picture, ink(shade.toward(amber, 12), on: shade))
+    light = light_on(tile)
+
+    // The beam has a texture, so that it shows without colors too.
+    shade = if tile.is_floor() { light.floor } else { light.table_top }
+    put(
+      edit frame,
+      tile,
+      if light.is_beam { "░░" } else { "  " },
+      ink(shade.toward(amber, 8), on: shade),
+    )
   }
 
   for chair in Chair.all {
-    share = light(chair.tile)
-    color = if share >= beam_edge { wood } else { upholstery }
-    put(edit frame, chair.tile, "[]", ink(color, on: ground(chair.tile, share), bold: true))
-
-    // Each chair's number is on a place card in front of it.
-    card = Tile { x: chair.tile.x * 6 / 7, y: chair.tile.y * 6 / 7 }
-    label = if card.x > 0 { "{chair.number} " } else { " {chair.number}" }
-    card_light = light(card)
-    put(
-      edit frame,
-      card,
-      label,
-      ink(if card_light >= beam_edge { paper } else { muted }, on: ground(card, card_light)),
-    )
+    draw_chair(edit frame, chair, light_on(chair.tile))
+    draw_place_card(edit frame, chair, light_on(card_tile(chair)))
   }
 
   put(edit frame, Tile { x: 0, y: 0 }, "▐▌", ink(paper, on: wood))
   frame
 }
 
-// The color of the bare floor or the table, under this much light.
-pub fn ground(tile: Tile, light: Percent) -> Rgb {
-  if tile.is_floor() { night.toward(amber, light) } else { wood.toward(amber, light * 2 / 3) }
+fn draw_chair(edit frame: Frame, chair: Chair, light: Light) {
+  color = if light.is_beam { wood } else { upholstery }
+  put(edit frame, chair.tile, "[]", ink(color, on: light.floor, bold: true))
 }
 
-// Light that's at least this bright is drawn with a texture, so that it shows without colors too.
-const beam_edge = 30
+// A chair's number stands on the table in front of it.
+fn card_tile(chair: Chair) -> Tile { Tile { x: chair.tile.x * 6 / 7, y: chair.tile.y * 6 / 7 } }
 
-// How bright the room is with the power on.
-pub const house_lights = 22
+fn draw_place_card(edit frame: Frame, chair: Chair, light: Light) {
+  label = if chair.tile.x > 0 { "{chair.number} " } else { " {chair.number}" }
+  put(
+    edit frame,
+    card_tile(chair),
+    label,
+    ink(if light.is_beam { paper } else { muted }, on: light.table_top),
+  )
+}
 
-// How bright the beam looks on a tile that it reaches. It fades with distance and with the battery.
-pub fn beam_light(tile: Tile, battery: Percent) -> Percent {
+// The room with nobody in it, lit by the beam as it is in this round.
+pub fn under_beam(title: Str, round: Round) -> Frame {
+  furnished(title, tile => beam_light(round, tile))
+}
+
+// The beam fades with distance and with the battery. That's only for show: all of it sees as well.
+fn beam_light(round: Round, tile: Tile) -> Light {
+  if not round.look.sights.has(tile) { return :dark }
   distance = (tile.x * tile.x + tile.y * tile.y).isqrt()
-  beam_edge + (70 - 3 * distance) * (50 + battery / 2) / 100
+  reach = 3 + round.battery() / 16
+  if distance < reach { :strong } else if distance < reach + 3 { :steady } else { :weak }
+}
+
+// The chair and the tiles that touch it.
+pub fn is_around(chair: Chair, tile: Tile) -> Bool {
+  (tile.x - chair.tile.x).abs() <= 1 and (tile.y - chair.tile.y).abs() <= 1
 }

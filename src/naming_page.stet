@@ -10,10 +10,8 @@ import ./paint { amber, faint, ink, muted, night, paper, words }
 
 pub fn draw_room(answer: Answer) -> Frame {
   var frame = floor_plan.furnished("Dining room", tile => {
-    is_asked_about = answer.question() is :who_sits_in(chair)
-      and (tile.x - chair.tile.x).abs() <= 1
-      and (tile.y - chair.tile.y).abs() <= 1
-    if is_asked_about { 90 } else { floor_plan.house_lights }
+    is_asked_about = answer.question() is :who_sits_in(chair) and floor_plan.is_around(chair, tile)
+    if is_asked_about { :steady } else { :house }
   })
 
   for line in answer.lines {

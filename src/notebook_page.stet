@@ -45,9 +45,9 @@ pub fn suspects_line(notebook: Notebook) -> List<Run> {
 fn chair_note(notebook: Notebook, guest: Guest) -> Text {
   chairs = Chair.all.filter(chair => notebook.could_be_at(guest, chair.tile))
   if chairs.size == Chair.all.size { return "any" }
-  if chairs.size > 5 { return "most" }
+  if chairs.size > 3 { return "many" }
   if chairs.is_empty() { return "afoot" }
-  chairs.map(chair => "{chair.number}").join("")
+  chairs.map(chair => "{chair.number}").join(",")
 }
 
 fn map_of(cloud: Set<Tile>, guest: Guest) -> Frame {

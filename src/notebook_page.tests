@@ -11,6 +11,6 @@ test "the page shows a guest's chairs, and who has been cleared" {
   var notebook = Notebook()
   notebook.record(look.Look { sights: Map.of_pairs([(Chair.east.tile, :face(:cora, :empty))]) })
   page = draw(notebook, :cora).text()
-  expect page.contains("▶Cora       3") and page.contains("Ada     most")
+  expect page.contains("▶Cora       3") and page.contains("Ada     many")
   expect page.contains("Brooch: A B - D E F")
 }

@@ -4,20 +4,18 @@ import ./answer { Answer }
 import ./floor_plan
 import ./guests { Guest, Scene, guest_count }
 import ./notebook_page
-import ./paint { Percent, amber, color_of, ink, muted, night, rgb, words }
+import ./paint { amber, color_of, ink, muted, night, rgb, words }
 import ./replay { Replay }
-import ./room { Tile }
-import ./round { Round, last_tick, ticks_per_step }
+import ./round { last_tick, ticks_per_step }
 
 const trail_ticks = 8 * ticks_per_step
-const gloom = 8
 const right_color = rgb(0x7be08a)
 const wrong_color = rgb(0xff7070)
 
 // A guest who's being followed shows their whole trail, and the cloud that the notebook had.
 pub fn draw_room(replay: Replay, followed: Guest?) -> Frame {
   then = replay.round()
-  var frame = floor_plan.furnished("What really happened", tile => light_on(then, tile))
+  var frame = floor_plan.under_beam("What really happened", then)
   if followed is some(guest) {
     for tile in then.notebook.cloud(guest) { floor_plan.put_cloud(edit frame, tile, [guest]) }
   }
@@ -44,10 +42,6 @@ pub fn draw_room(replay: Replay, followed: Guest?) -> Frame {
   }
 
   frame
-}
-
-fn light_on(then: Round, tile: Tile) -> Percent {
-  if then.look.sights.has(tile) { floor_plan.beam_light(tile, then.battery()) } else { gloom }
 }
 
 pub fn draw_verdict(answer: Answer, truth: Scene) -> Frame {
