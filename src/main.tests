@@ -36,3 +36,17 @@ test "it says so if there's no terminal" {
   Terminal.attached = false
   expect main() == 1 and Log.lines.any(line => line.contains("can't use the terminal"))
 }
+
+test "a whole case is played, with the power back after 54 seconds" {
+  run_as_written()
+  set_time_limit(120s)
+  Stdin.after(1s, "\r ")
+  Stdin.after(56s, "abcdefa\r")
+  Stdin.after(57s, "q")
+  expect main() == 0
+  expect Stdout.out.contains("The power is back!") and Stdout.out.contains("of 6 seats right.")
+}
+
+test "a seed has to be a number" with Env = FakeEnv { vars: Map(), arguments: ["--seed", "x"] } {
+  expect main() == 2
+}

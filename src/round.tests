@@ -88,3 +88,21 @@ test "care all round beats a late rush, which beats never stopping for a face" {
   restless = doubts_after(_ => :clockwise)
   expect careful <= 6 and careful * 3 < late and late * 2 < restless
 }
+
+// Also stays with any suspect who's on their feet, until their hands show.
+fn detective_turn(round: Round) -> Turn {
+  is_watching_suspect = round.notebook.suspects.size > 1
+    and round.look.sights.any((tile, sight) => {
+      sight == :silhouette
+        and tile.chair() is none
+        and round.notebook.candidates(tile).any(guest => round.notebook.suspects.has(guest))
+    })
+
+  if is_watching_suspect { :still } else { careful_turn(round) }
+}
+
+test "a player who watches the walkers finds the thief" {
+  var round = begun(each(0..6), each(Walkers(1), 3, 6))
+  while not round.is_over() { round.advance(detective_turn(round)) }
+  expect round.notebook.suspects.keys() == [round.truth().thief]
+}

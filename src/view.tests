@@ -214,3 +214,19 @@ test "p stops the clock until it's pressed again" {
   player.wait(2s)
   expect player.app.round.tick == 20
 }
+
+test "no keys break the game, at any stage" (seed: u8, choices: List<u8>) {
+  var player = at_briefing(seed)
+  for choice in choices.first_items(40) {
+    events = player.session.active_events()
+    if choice % 8 == 7 {
+      player.wait_for_power()
+      player.press("abcdefa")
+    } else {
+      player.session.send_event(events[choice / 8 % events.size])
+      player.wait(round.tick_time)
+    }
+
+    expect player.screen().contains("q quit")
+  }
+}
