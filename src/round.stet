@@ -4,7 +4,7 @@ import ./guests { Guest, Scene }
 import ./look { Look, is_true_look }
 import ./notebook { Notebook, allows }
 import ./party { Party, Step, last_step }
-import ./room { Chair, Tile }
+import ./room { Chair, Tile, is_step }
 
 pub const tick_time = 100ms
 pub const ticks_per_step = 6
@@ -74,6 +74,16 @@ pub fn Round.advance(edit self, turn: Turn) {
 
   claim @tick == old @tick + 1 and identical(@party, old @party)
 
+  // Nobody jumps, and the brooch stays with the thief.
+  claim every guest: Guest {
+    is_step((old self).truth().place(guest), @truth().place(guest))
+  }
+
+  claim @truth().thief == (old self).truth().thief
+
+  // The look covers the beam, and nothing outside it.
+  claim every tile: Tile { @look.sights.has(tile) == beam.cone(@heading()).has(tile) }
+
   tick = @tick + 1
   scene = @party.scene(step_at(tick))
   if step_at(tick) > step_at(@tick) {
@@ -109,3 +119,8 @@ pub fn Round.exposure_at(self, tile: Tile) -> Exposure {
 
 // Where everyone really is, which the player mustn't be shown until they've answered.
 pub fn Round.truth(self) -> Scene { @party.scene(step_at(@tick)) }
+
+// A round ends on the step at which everyone is proved to be in a chair of their own.
+pub proof fn ends_on_the_last_step(round: Round) {
+  claim if round.is_over() { round.truth() == round.party.scene(last_step) }
+}
