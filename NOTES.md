@@ -17,3 +17,16 @@
 5. When the power returns, every guest is in exactly one chair, and no two share one.
 6. A right answer is marked right, and a wrong one wrong.
 7. The replay shows what really happened.
+
+## Other rules that a player would notice
+- Guests all take their steps on the same beat, one tile up, down, left or right every 0.6 seconds.
+- The notebook doesn't know the guests' habits: that they avoid other chairs, or must end in one.
+- Guests take turns to get up. They may detour, lurk, or go back to the chair that they left.
+- The thief always leaves their chair at least once.
+- Two guests can squeeze onto one tile. The beam then shows a huddle, and both faces start again.
+- Nothing casts a shadow, so the beam shows everyone in its cone.
+- The beam turns 15 degrees in a tenth of a second at most, even when it swings to a chair.
+- The clock stops while the terminal is smaller than 80 by 24.
+- A guest can be named for only one chair, and an answer can't be submitted with a blank line.
+- `n` also gives up a case that's paused. Choosing another evening deals a new case.
+- The replay runs at twice the real speed.
