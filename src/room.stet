@@ -90,8 +90,17 @@ pub fn walk_on(edit walk: List<Tile>, goal: Tile) {
     graph.reachable([goal], tile => { tile.next_tiles().filter(next => next.chair() is none) })
 
   while here != goal {
-    here = here.next_tiles().min_by(tile => nearest_first.position(tile) else nearest_first.size)
-      else panic("every tile that a walk can reach has a way out")
+    // Without this, the proof takes a long search, which doesn't always succeed.
+    invariant is_walk(walk) and walk[0] == (old walk)[0] and walk[walk.size - 1] == here
+
+    here = best_step(here, nearest_first)
     walk.push(here)
   }
+}
+
+fn best_step(from: Tile, nearest_first: Set<Tile>) -> Tile {
+  claim is_step(from, result)
+
+  from.next_tiles().min_by(tile => nearest_first.position(tile) else nearest_first.size)
+    else panic("every tile that a walk can reach has a way out")
 }
