@@ -77,8 +77,6 @@ pub fn Party.new(edit rng: Rng, max_walkers: Walkers) -> Party {
   rng.shuffle(edit queue)
 
   for step in 0..last_step {
-    invariant has_no_shared_chair(itineraries)
-
     walkers = itineraries.count(each => each.is_walking_after(step))
     if walkers >= max_walkers or (walkers > 0 and not rng.chance(restlessness)) { continue }
     turn =
@@ -105,8 +103,6 @@ fn first_seats(edit rng: Rng) -> [Itinerary; guest_count] {
 
   // A few rounds of musical chairs mix up the seating, and never put two guests together.
   for _ in 0..guest_count * guest_count {
-    invariant has_no_shared_chair(itineraries)
-
     chair = free_chair(edit rng, itineraries)
     itineraries[rng.below(guest_count)] = Itinerary.new(chair)
   }

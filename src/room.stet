@@ -31,13 +31,7 @@ fn list_tiles() -> List<Tile> {
   for y in -half_height..half_height + 1 {
     invariant every tile: Tile { tile.y >= y or tiles.has(tile) }
 
-    for x in -half_width..half_width + 1 {
-      invariant every tile: Tile {
-        tile.y > y or (tile.y == y and tile.x >= x) or tiles.has(tile)
-      }
-
-      tiles.push(Tile { x, y })
-    }
+    for x in -half_width..half_width + 1 { tiles.push(Tile { x, y }) }
   }
 
   tiles

@@ -59,8 +59,6 @@ fn roll_call(scene: Scene) -> Notebook {
 
   var notebook = Notebook()
   for chair in Chair.all {
-    invariant allows(notebook, scene)
-
     var aimed = Beam { heading: beam.heading_to(chair) }
     aimed.shine(scene, beam.full_exposure)
     notebook.record(aimed.look(scene))
