@@ -1,6 +1,5 @@
 // Where each guest could be, and who could have the brooch. The notebook is never given the true
 // scene: all that it has to go on is the looks that it records, and the steps that go by.
-import arrays
 import ./guests { Guest, Scene, guest_count }
 import ./look { Look, Sight, is_true_look, is_true_sight }
 import ./room { Tile, is_step }
@@ -16,7 +15,7 @@ pub fn Notebook.new() -> Notebook {
   }
 
   anywhere = Set.of(room.floor_tiles())
-  Notebook { clouds: arrays.filled_by(_ => anywhere), suspects: Set.of(Guest.all) }
+  Notebook { clouds: [anywhere; guest_count], suspects: Set.of(Guest.all) }
 }
 
 pub fn Notebook.cloud(self, guest: Guest) -> read Set<Tile> { @clouds[Int(guest)] }
@@ -43,7 +42,7 @@ pub fn Notebook.spread(edit self) {
     }
   }
 
-  @clouds = arrays.map(@clouds, cloud => grown(cloud))
+  for i in 0..guest_count { @clouds[i] = grown(@clouds[i]) }
 }
 
 fn grown(cloud: Set<Tile>) -> Set<Tile> {

@@ -1,6 +1,5 @@
 // What the guests really do in the dark. It's all planned before the round begins, so nothing that
 // the player does can change it.
-import arrays
 import random { Rng }
 import ./guests { Guest, Scene, guest_count }
 import ./room { Chair, Tile, is_step, is_walk }
@@ -99,7 +98,8 @@ pub fn Party.new(edit rng: Rng, max_walkers: Walkers) -> Party {
 fn first_seats(edit rng: Rng) -> [Itinerary; guest_count] {
   claim has_no_shared_chair(result)
 
-  var itineraries: [Itinerary; guest_count] = arrays.filled_by(i => Itinerary.new(Chair.all[i]))
+  var itineraries = [Itinerary.new(Chair.all[0]); guest_count]
+  for i in 1..guest_count { itineraries[i] = Itinerary.new(Chair.all[i]) }
 
   // A few rounds of musical chairs mix up the seating, and never put two guests together.
   for _ in 0..guest_count * guest_count {
@@ -137,7 +137,9 @@ pub fn Party.scene(self, step: Step) -> Scene {
   claim every guest: Guest { result.place(guest).is_floor() }
   claim every i in 0..guest_count { result.places[i] == @itineraries[i].place(step) }
 
-  Scene { places: arrays.map(@itineraries, each => each.place(step)), thief: @thief }
+  var places = [@itineraries[0].place(step); guest_count]
+  for i in 1..guest_count { places[i] = @itineraries[i].place(step) }
+  Scene { places, thief: @thief }
 }
 
 // Each guest walks on from where that same guest was, and the brooch never changes hands.
