@@ -92,44 +92,51 @@ fn Notebook.deduce(edit self, tile: Tile, sight: Sight) {
 
   claim every guest: Guest { (old self).cloud(guest).has_all(@cloud(guest)) }
 
+  for guest in Guest.all { @deduce_for(guest, tile, sight) }
+  if sight is :face(guest, hands) {
+    match hands {
+      :hidden => {}
+      :empty => @suspects.swap_remove(guest)
+      :brooch => @suspects.retain(suspect => suspect == guest)
+    }
+  }
+}
+
+fn Notebook.deduce_for(edit self, guest: Guest, tile: Tile, sight: Sight) {
+  claim every scene: Scene {
+    if allows(old self, scene) and is_true_sight(sight, tile, scene) { allows(self, scene) }
+  }
+
+  claim every each: Guest { (old self).cloud(each).has_all(@cloud(each)) }
+
+  if @must_be_at(guest, tile, sight) {
+    @clouds[Int(guest)].retain(each => each == tile)
+  } else if sight == :silhouette and @is_claimed_by_another(guest, tile) {
+    @clouds[Int(guest)].swap_remove(tile)
+  }
+}
+
+// Whether there are too few other guests to account for what was seen on the tile.
+fn Notebook.must_be_at(self, guest: Guest, tile: Tile, sight: Sight) -> Bool {
+  claim every scene: Scene {
+    if result and allows(self, scene) and is_true_sight(sight, tile, scene) {
+      scene.place(guest) == tile
+    }
+  }
+
   match sight {
-    :nobody => {}
-    :silhouette => {
-      @place_if_only(1, tile)
-      if Guest.all.first_where(guest => @is_placed_at(guest, tile)) is some(placed) {
-        @cross_out_all_but(placed, tile)
-      }
-    }
-    :crowd => @place_if_only(2, tile)
-    :face(guest, hands) => {
-      @place(guest, tile)
-      match hands {
-        :hidden => {}
-        :empty => @suspects.swap_remove(guest)
-        :brooch => @suspects.retain(suspect => suspect == guest)
-      }
-    }
+    :nobody => false
+    :silhouette => @others_who_could_be_at(guest, tile) == 0
+    :crowd => @others_who_could_be_at(guest, tile) <= 1
+    :face(seen, _) => seen == guest
   }
 }
 
-// At least `count` guests are on the tile. If no more than that could be, then they all are.
-fn Notebook.place_if_only(edit self, count: Int, tile: Tile) {
-  candidates = @candidates(tile)
-  if candidates.size == count {
-    for guest in candidates { @place(guest, tile) }
-  }
+fn Notebook.others_who_could_be_at(self, guest: Guest, tile: Tile) -> Int {
+  Guest.all.count(other => other != guest and @could_be_at(other, tile))
 }
 
-fn Notebook.place(edit self, guest: Guest, tile: Tile) {
-  @clouds[Int(guest)].retain(each => each == tile)
-}
-
-fn Notebook.is_placed_at(self, guest: Guest, tile: Tile) -> Bool {
-  @could_be_at(guest, tile) and @cloud(guest).all(each => each == tile)
-}
-
-fn Notebook.cross_out_all_but(edit self, kept: Guest, tile: Tile) {
-  for guest in Guest.all {
-    if guest != kept { @clouds[Int(guest)].swap_remove(tile) }
-  }
+// Whether some other guest can't be anywhere but on the tile.
+fn Notebook.is_claimed_by_another(self, guest: Guest, tile: Tile) -> Bool {
+  Guest.all.any(other => other != guest and @cloud(other).all(each => each == tile))
 }
