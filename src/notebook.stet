@@ -24,6 +24,8 @@ pub fn Notebook.could_be_at(self, guest: Guest, tile: Tile) -> Bool { @cloud(gue
 
 // The guests who could be on this tile.
 pub fn Notebook.candidates(self, tile: Tile) -> List<Guest> {
+  claim every guest: Guest { result.has(guest) == @could_be_at(guest, tile) }
+
   Guest.all.filter(guest => @could_be_at(guest, tile))
 }
 

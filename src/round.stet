@@ -1,7 +1,7 @@
 // One blackout, a tick at a time: the guests walk, the beam shines, and the notebook keeps up.
 import ./beam { Beam, Brightness, Exposure, Heading }
 import ./guests { Guest, Scene }
-import ./look { Look, is_true_look }
+import ./look { Look, Sight, is_true_look }
 import ./notebook { Notebook, allows }
 import ./party { Party, Step, last_step }
 import ./room { Chair, Tile, is_step }
@@ -39,6 +39,12 @@ fn step_at(tick: Tick) -> Step { tick / ticks_per_step }
 
 pub fn Round.new(take party: Party) -> Round {
   claim result.tick == 0
+  claim identical(result.party.value, party)
+
+  // The notebook begins with no more than the roll call showed.
+  claim every rival: Scene {
+    if fits_roll_call(rival, result.truth()) { allows(result.notebook, rival) }
+  }
 
   scene = party.scene(0)
   beam = Beam {}
@@ -56,15 +62,30 @@ fn roll_call(scene: Scene) -> Notebook {
   proved require every guest: Guest { scene.place(guest).is_floor() }
 
   claim allows(result, scene)
-
-  var notebook = Notebook()
-  for chair in Chair.all {
-    var aimed = Beam { heading: beam.heading_to(chair) }
-    aimed.shine(scene, beam.full_exposure)
-    notebook.record(aimed.look(scene))
+  claim every rival: Scene {
+    if fits_roll_call(rival, scene) { allows(result, rival) }
   }
 
+  var notebook = Notebook()
+  for chair in Chair.all { notebook.record(long_look(chair, scene)) }
   notebook
+}
+
+fn long_look(chair: Chair, scene: Scene) -> Look {
+  claim is_true_look(result, scene)
+  claim every tile: Tile {
+    result.sights.has(tile) == beam.cone(beam.heading_to(chair)).has(tile)
+  }
+
+  var aimed = Beam { heading: beam.heading_to(chair) }
+  aimed.shine(scene, beam.full_exposure)
+  aimed.look(scene)
+}
+
+// Whether all that the roll call shows of `scene` is also true of `rival`.
+spec fn fits_roll_call(rival: Scene, scene: Scene) -> Bool {
+  (every guest: Guest { rival.place(guest).is_floor() })
+    and every chair: Chair { is_true_look(long_look(chair, scene), rival) }
 }
 
 pub fn Round.advance(edit self, turn: Turn) {
@@ -82,6 +103,30 @@ pub fn Round.advance(edit self, turn: Turn) {
   // The look covers the beam, and nothing outside it.
   claim every tile: Tile { @look.sights.has(tile) == beam.cone(@heading()).has(tile) }
 
+  // Someone who had only the last notebook, a watch and this look would write the same notebook.
+  claim identical(@notebook, written_up(old @notebook, @tick, @look))
+
+  // The notebook keeps every story that fits the look and the guests' speed, and not just the true
+  // one. So it can't have learned anything in another way.
+  claim every before: Scene {
+    every after: Scene {
+      if allows(old @notebook, before)
+          and can_follow(before, after, @tick)
+          and is_true_look(@look, after) {
+        allows(@notebook, after)
+      }
+    }
+  }
+
+  // A cloud grows by no more than a guest can walk, and loses the places that the look rules out.
+  claim every guest: Guest {
+    every tile in @notebook.cloud(guest) {
+      (any from in (old @notebook).cloud(guest) { can_move(from, tile, @tick) })
+        and @look.sights.get(tile) != some(Sight.nobody)
+        and not (@look.sights.get(tile) is some(:face(other, _)) and other != guest)
+    }
+  }
+
   tick = @tick + 1
   scene = @party.scene(step_at(tick))
   if step_at(tick) > step_at(@tick) {
@@ -94,6 +139,23 @@ pub fn Round.advance(edit self, turn: Turn) {
   @beam.shine(scene, brightness_at(tick))
   @look = @beam.look(scene)
   @notebook.record(@look)
+}
+
+// Only claims use this. It says what a tick does to the notebook, with no party to look at.
+fn written_up(take notebook: Notebook, tick: Tick, look: Look) -> Notebook {
+  if tick % ticks_per_step == 0 { notebook.spread() }
+  notebook.record(look)
+  notebook
+}
+
+// Guests take a step on the beat, and stand still on the ticks between.
+spec fn can_move(from: Tile, to: Tile, tick: Tick) -> Bool {
+  if tick % ticks_per_step == 0 { is_step(from, to) } else { from == to }
+}
+
+spec fn can_follow(before: Scene, after: Scene, tick: Tick) -> Bool {
+  after.thief == before.thief
+    and every guest: Guest { can_move(before.place(guest), after.place(guest), tick) }
 }
 
 fn brightness_at(tick: Tick) -> Brightness {
