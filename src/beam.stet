@@ -2,7 +2,7 @@
 import math { tau }
 import ./guests { Guest, Scene, guest_count }
 import ./look { Hands, Look, Sight, is_alone_at, is_true_look, is_true_sight }
-import ./room { Chair, Tile }
+import ./room { Chair, Tile, is_chair }
 
 // Headings count clockwise from the top of the screen.
 pub const heading_count = 24
@@ -64,7 +64,7 @@ fn Beam.has_clear_view(self, scene: Scene, guest: Guest) -> Bool {
   cone(@heading).has(tile) and Guest.all.all(other => other == guest or scene.place(other) != tile)
 }
 
-spec fn is_in_clear_view(heading: Heading, scene: Scene, guest: Guest) -> Bool {
+pub spec fn is_in_clear_view(heading: Heading, scene: Scene, guest: Guest) -> Bool {
   cone(heading).has(scene.place(guest)) and is_alone_at(scene, guest, scene.place(guest))
 }
 
@@ -74,9 +74,22 @@ pub fn Beam.look(self, scene: Scene) -> Look {
   // It shows every tile that's lit, and no other.
   claim every tile: Tile { result.sights.has(tile) == cone(@heading).has(tile) }
 
+  // The caption lists figures in this order, so it mustn't depend on who they are.
+  claim result.sights.keys() == cone(@heading).keys()
+
   // It shows no face too soon.
   claim every _, sight in result.sights {
     if sight is :face(guest, _) { @exposures[Int(guest)] == full_exposure }
+  }
+
+  // It holds back no face that's ready.
+  claim every tile, sight in result.sights {
+    if sight == :silhouette { not @has_made_out(tile, scene) }
+  }
+
+  // It shows the hands of those who are out of a chair, and of nobody else.
+  claim every tile, sight in result.sights {
+    if sight is :face(_, hands) { (hands == :hidden) == is_chair(tile) }
   }
 
   var sights = Map<Tile, Sight>()
@@ -87,12 +100,20 @@ pub fn Beam.look(self, scene: Scene) -> Look {
 fn Beam.sight_at(self, tile: Tile, scene: Scene) -> Sight {
   claim is_true_sight(result, tile, scene)
   claim if result is :face(guest, _) { @exposures[Int(guest)] == full_exposure }
+  claim if result == :silhouette { not @has_made_out(tile, scene) }
+  claim if result is :face(_, hands) { (hands == :hidden) == is_chair(tile) }
 
   match scene.guests_at(tile) {
     [] => :nobody
     [guest] if @exposures[Int(guest)] == full_exposure => :face(guest, hands_of(guest, scene))
     [_] => :silhouette
     else => :crowd
+  }
+}
+
+spec fn Beam.has_made_out(self, tile: Tile, scene: Scene) -> Bool {
+  any guest: Guest {
+    scene.place(guest) == tile and @exposures[Int(guest)] == full_exposure
   }
 }
 

@@ -46,7 +46,15 @@ pub fn floor_tiles() -> List<Tile> {
 // Whether a guest can be here, which is everywhere but on the table.
 pub fn Tile.is_floor(self) -> Bool { @x * @x + @y * @y > table_radius_squared }
 
-pub fn Tile.chair(self) -> Chair? { Chair.all.first_where(chair => chair.tile == self) }
+pub spec fn is_chair(tile: Tile) -> Bool {
+  any chair: Chair { chair.tile == tile }
+}
+
+pub fn Tile.chair(self) -> Chair? {
+  claim (result is not none) == is_chair(self)
+
+  Chair.all.first_where(chair => chair.tile == self)
+}
 
 pub fn Tile.distance_to(self, other: Tile) -> Int { (@x - other.x).abs() + (@y - other.y).abs() }
 

@@ -1,5 +1,5 @@
 // One blackout, a tick at a time: the guests walk, the beam shines, and the notebook keeps up.
-import ./beam { Beam, Brightness, Exposure, Heading }
+import ./beam { Beam, Brightness, Exposure, Heading, full_exposure, is_in_clear_view }
 import ./guests { Guest, Scene }
 import ./look { Look, Sight, is_true_look }
 import ./notebook { Notebook, allows }
@@ -35,11 +35,15 @@ pub type Round {
   // What's in the beam is really there.
   claim is_true_look(@look, @party.scene(step_at(@tick)))
 
+  // The look is the player's own beam's, as it is now.
+  claim identical(@look, @beam.look(@party.scene(step_at(@tick))))
+
 fn step_at(tick: Tick) -> Step { tick / ticks_per_step }
 
 pub fn Round.new(take party: Party) -> Round {
   claim result.tick == 0
   claim identical(result.party.value, party)
+  claim every exposure in result.beam.exposures { exposure == 0 }
 
   // The notebook begins with no more than the roll call showed.
   claim every rival: Scene {
@@ -78,7 +82,7 @@ fn long_look(chair: Chair, scene: Scene) -> Look {
   }
 
   var aimed = Beam { heading: beam.heading_to(chair) }
-  aimed.shine(scene, beam.full_exposure)
+  aimed.shine(scene, full_exposure)
   aimed.look(scene)
 }
 
@@ -100,6 +104,19 @@ pub fn Round.advance(edit self, turn: Turn) {
 
   claim @truth().thief == (old self).truth().thief
 
+  // The beam turns as it's told to.
+  claim @heading() == (old @heading() + turn.headings).floor_mod(beam.heading_count)
+
+  // A face gains one tick's light while it's in clear view, and otherwise starts again.
+  claim every guest: Guest {
+    @beam.exposures[Int(guest)]
+      == if is_in_clear_view(@heading(), @truth(), guest) {
+        min((old @beam).exposures[Int(guest)] + brightness_at(@tick), full_exposure)
+      } else {
+        0
+      }
+  }
+
   // The look covers the beam, and nothing outside it.
   claim every tile: Tile { @look.sights.has(tile) == beam.cone(@heading()).has(tile) }
 
@@ -108,15 +125,7 @@ pub fn Round.advance(edit self, turn: Turn) {
 
   // The notebook keeps every story that fits the look and the guests' speed, and not just the true
   // one. So it can't have learned anything in another way.
-  claim every before: Scene {
-    every after: Scene {
-      if allows(old @notebook, before)
-          and can_follow(before, after, @tick)
-          and is_true_look(@look, after) {
-        allows(@notebook, after)
-      }
-    }
-  }
+  claim keeps_every_story(old @notebook, @notebook, @tick, @look)
 
   // A cloud grows by no more than a guest can walk, and loses the places that the look rules out.
   claim every guest: Guest {
@@ -143,6 +152,8 @@ pub fn Round.advance(edit self, turn: Turn) {
 
 // Only claims use this. It says what a tick does to the notebook, with no party to look at.
 fn written_up(take notebook: Notebook, tick: Tick, look: Look) -> Notebook {
+  claim keeps_every_story(old notebook, result, tick, look)
+
   if tick % ticks_per_step == 0 { notebook.spread() }
   notebook.record(look)
   notebook
@@ -151,6 +162,17 @@ fn written_up(take notebook: Notebook, tick: Tick, look: Look) -> Notebook {
 // Guests take a step on the beat, and stand still on the ticks between.
 spec fn can_move(from: Tile, to: Tile, tick: Tick) -> Bool {
   if tick % ticks_per_step == 0 { is_step(from, to) } else { from == to }
+}
+
+// Whether `later` allows each scene that fits the look, and can follow one that `earlier` allows.
+spec fn keeps_every_story(earlier: Notebook, later: Notebook, tick: Tick, look: Look) -> Bool {
+  every before: Scene {
+    every after: Scene {
+      if allows(earlier, before) and can_follow(before, after, tick) and is_true_look(look, after) {
+        allows(later, after)
+      }
+    }
+  }
 }
 
 spec fn can_follow(before: Scene, after: Scene, tick: Tick) -> Bool {

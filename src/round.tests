@@ -52,6 +52,26 @@ test "a face takes 0.8 seconds at first, and 2 seconds by the end" {
   expect beam.full_exposure.ceil_div(brightness_at(last_tick)) == 20
 }
 
+// The limits are README.md's 0.8 and 2 seconds, and the count is kept from the true places.
+test "a face shows only after the beam has rested on it" (seed: u32, swings: [Swing]) {
+  var round = begun(seed, 6), ticks_in_view = [0; guests.guest_count]
+  for turn in turns_of(swings) {
+    round.advance(turn)
+    truth = round.truth()
+    for i, guest in Guest.all {
+      tile = truth.place(guest)
+      is_in_view = beam.cone(round.heading()).has(tile) and truth.guests_at(tile) == [guest]
+      ticks_in_view[i] = if is_in_view { ticks_in_view[i] + 1 } else { 0 }
+      if 1 <= ticks_in_view[i] < 8 { expect round.look.sights[tile] == :silhouette }
+      if ticks_in_view[i] >= 20 { expect round.look.sights[tile] is :face(_, _) }
+    }
+  }
+}
+
+test "the guests step every 0.6 seconds, and the blackout lasts for 54" {
+  expect tick_time * ticks_per_step == 600ms and begun(0, 3).time_left() == 54s
+}
+
 test "a beam that never stops never shows a face" {
   var round = begun(each(0..3), 6)
   while not round.is_over() {
