@@ -92,9 +92,48 @@ pub fn Beam.look(self, scene: Scene) -> Look {
     if sight is :face(_, hands) { (hands == :hidden) == is_chair(tile) }
   }
 
+  // Each silhouette comes with the light that has fallen on it, and nothing else does.
+  claim @are_true_exposures(result.exposures, result.sights, scene)
+
   var sights = Map<Tile, Sight>()
   for tile in cone(@heading) { sights[tile] = @sight_at(tile, scene) }
-  Look { sights }
+  Look { sights, exposures: @exposures_of(sights, scene) }
+}
+
+fn Beam.exposures_of(self, sights: Map<Tile, Sight>, scene: Scene) -> Map<Tile, Exposure> {
+  claim @are_true_exposures(result, sights, scene)
+
+  var exposures = Map<Tile, Exposure>()
+  for tile, sight in sights {
+    if sight == :silhouette { exposures[tile] = @exposure_at(tile, scene) }
+  }
+
+  exposures
+}
+
+fn Beam.exposure_at(self, tile: Tile, scene: Scene) -> Exposure {
+  claim every guest: Guest {
+    if is_alone_at(scene, guest, tile) { result == @exposures[Int(guest)] }
+  }
+
+  [guest] = scene.guests_at(tile) else return 0
+  @exposures[Int(guest)]
+}
+
+spec fn Beam.are_true_exposures(
+  self,
+  exposures: Map<Tile, Exposure>,
+  sights: Map<Tile, Sight>,
+  scene: Scene,
+) -> Bool {
+  (every tile: Tile {
+    exposures.has(tile) == (sights.get(tile) == some(Sight.silhouette))
+  })
+    and every tile, exposure in exposures {
+      every guest: Guest {
+        if is_alone_at(scene, guest, tile) { exposure == @exposures[Int(guest)] }
+      }
+    }
 }
 
 fn Beam.sight_at(self, tile: Tile, scene: Scene) -> Sight {

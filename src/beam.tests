@@ -50,3 +50,11 @@ test "no face can be made out in a crowd" {
 }
 
 test "turning wraps around" { expect turned(0, -1) == 23 and turned(23, 1) == 0 }
+
+test "a silhouette's exposure goes with it when it steps" {
+  scene = moved(seated(), :ada, behind_it)
+  var beam = held_on(seated(), 3)
+  expect beam.look(seated()).exposures == Map.of_pairs([(top_chair, Exposure(30))])
+  beam.shine(scene, 10)
+  expect beam.look(scene).exposures == Map.of_pairs([(behind_it, Exposure(40))])
+}

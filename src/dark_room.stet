@@ -1,28 +1,29 @@
-// The room as the player sees it during the blackout. It's drawn from the look and the notebook.
+// The room as the player sees it during the blackout. It's drawn from the look and the notebook,
+// and is never given the round, which has the truth in it.
 import extra/tui { Frame, Run }
 import ./beam { full_exposure }
 import ./floor_plan { put }
 import ./guests { Guest }
-import ./look { Hands, Sight }
+import ./look { Hands, Look, Sight }
+import ./notebook { Notebook }
 import ./paint { amber, color_of, ink, muted, night, words }
 import ./room { Tile }
-import ./round { Round }
 
 const backdrop = floor_plan.Light.strong.floor
 
 // If a guest is being followed, theirs is the only cloud on the floor.
-pub fn draw(round: Round, followed: Guest?) -> Frame {
-  var frame = floor_plan.under_beam("Dining room", round)
+pub fn draw(look: Look, notebook: Notebook, battery: Int, followed: Guest?) -> Frame {
+  var frame = floor_plan.under_beam("Dining room", look, battery)
   for tile in room.floor {
-    if round.look.sights.has(tile) { continue }
-    shown = round.notebook.candidates(tile).filter(guest => followed is none or followed == guest)
+    if look.sights.has(tile) { continue }
+    shown = notebook.candidates(tile).filter(guest => followed is none or followed == guest)
     floor_plan.put_cloud(edit frame, tile, shown)
   }
 
-  for tile, sight in round.look.sights {
+  for tile, sight in look.sights {
     match sight {
       :nobody => {}
-      :silhouette => draw_silhouette(edit frame, round, tile)
+      :silhouette => draw_silhouette(edit frame, look, notebook, tile)
       :crowd => put(edit frame, tile, "▙▟", ink(night, on: backdrop))
       :face(guest, hands) =>
         floor_plan.put_face(edit frame, tile, guest, has_brooch: hands == :brooch)
@@ -34,31 +35,30 @@ pub fn draw(round: Round, followed: Guest?) -> Frame {
 
 // A silhouette that the notebook can name takes that guest's color. Any other is black, with a
 // question mark over its head.
-fn draw_silhouette(edit frame: Frame, round: Round, tile: Tile) {
-  if round.notebook.candidates(tile) is [guest] {
+fn draw_silhouette(edit frame: Frame, look: Look, notebook: Notebook, tile: Tile) {
+  if notebook.candidates(tile) is [guest] {
     return put(edit frame, tile, "▟▙", ink(color_of(guest)))
   }
 
   put(edit frame, tile, "▟▙", ink(night, on: backdrop))
   tag = Tile { x: tile.x, y: if tile.y > -room.half_height { tile.y - 1 } else { tile.y + 1 } }
-  if round.look.sights.get(tag) is none | some(:nobody) {
+  if look.sights.get(tag) is none | some(:nobody) {
     put(edit frame, tag, "??", ink(night, on: backdrop, bold: true))
   }
 }
 
 // One line that says who is in the beam.
-pub fn caption(round: Round) -> List<Run> {
-  figures = round.look.sights.filter_map((tile, sight) => describe(round, tile, sight))
+pub fn caption(look: Look, notebook: Notebook) -> List<Run> {
+  figures = look.sights.filter_map((tile, sight) => describe(look, notebook, tile, sight))
   if figures.is_empty() { return [words("Nobody in the beam.", muted)] }
   figures.join([words("   ")])
 }
 
-fn describe(round: Round, tile: Tile, sight: Sight) -> List<Run>? {
-  names = names_of(round.notebook.candidates(tile))
+fn describe(look: Look, notebook: Notebook, tile: Tile, sight: Sight) -> List<Run>? {
+  names = names_of(notebook.candidates(tile))
   match sight {
     :nobody => none
-    :silhouette =>
-      names + [words(" ")] + paint.gauge(round.exposure_at(tile), full_exposure, 8, amber)
+    :silhouette => names + [words(" ")] + paint.gauge(look.exposures[tile], full_exposure, 8, amber)
     :crowd => [words("A huddle: ", muted)] + names
     :face(guest, hands) => [words("It's "), paint.name(guest), words(remark(hands), amber)]
   }

@@ -1,9 +1,9 @@
 // The room from above, with two columns to a tile so that tiles come out square.
 import extra/tui { Frame, Style }
 import ./guests { Guest }
+import ./look { Look }
 import ./paint { Rgb, amber, color_of, ink, muted, night, paper, rgb }
 import ./room { Chair, Tile, half_height, half_width }
-import ./round { Round }
 
 // These include the walls.
 pub const columns = 2 * (2 * half_width + 1) + 2
@@ -94,16 +94,16 @@ fn draw_place_card(edit frame: Frame, chair: Chair, light: Light) {
   )
 }
 
-// The room with nobody in it, lit by the beam as it is in this round.
-pub fn under_beam(title: Str, round: Round) -> Frame {
-  furnished(title, tile => beam_light(round, tile))
+// The room with nobody in it, lit by the beam as it is in this look.
+pub fn under_beam(title: Str, look: Look, battery: Int) -> Frame {
+  furnished(title, tile => beam_light(look, battery, tile))
 }
 
 // The beam fades with distance and with the battery. That's only for show: all of it sees as well.
-fn beam_light(round: Round, tile: Tile) -> Light {
-  if not round.look.sights.has(tile) { return :dark }
+fn beam_light(look: Look, battery: Int, tile: Tile) -> Light {
+  if not look.sights.has(tile) { return :dark }
   distance = (tile.x * tile.x + tile.y * tile.y).isqrt()
-  reach = 3 + round.battery() / 16
+  reach = 3 + battery / 16
   if distance < reach { :strong } else if distance < reach + 3 { :steady } else { :weak }
 }
 

@@ -1,4 +1,5 @@
-// What the beam shows in one moment. This is all that passes from the room to the notebook.
+// What the beam shows in one moment. This is all that passes from the room to the player.
+import ./beam { Exposure }
 import ./guests { Guest, Scene }
 import ./room { Tile }
 
@@ -8,8 +9,9 @@ pub type Hands = hidden | empty | brooch
 // A crowd is two or more guests who are squeezing past each other.
 pub type Sight = nobody | silhouette | crowd | face(Guest, Hands)
 
-// There's a sight for each tile that's lit, and for no other.
-pub data Look { sights: Map<Tile, Sight> }
+// There's a sight for each tile that's lit, and for no other. Each silhouette also has an exposure,
+// which is how far the beam has got with its face.
+pub data Look { sights: Map<Tile, Sight>, exposures: Map<Tile, Exposure> = Map() }
 
 pub spec fn is_alone_at(scene: Scene, guest: Guest, tile: Tile) -> Bool {
   every other: Guest { (scene.place(other) == tile) == (other == guest) }

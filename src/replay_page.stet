@@ -15,7 +15,7 @@ const wrong_color = rgb(0xff7070)
 // A guest who's being followed shows their whole trail, and the cloud that the notebook had.
 pub fn draw_room(replay: Replay, followed: Guest?) -> Frame {
   then = replay.round()
-  var frame = floor_plan.under_beam("What really happened", then)
+  var frame = floor_plan.under_beam("What really happened", then.look, then.battery())
   if followed is some(guest) {
     for tile in then.notebook.cloud(guest) { floor_plan.put_cloud(edit frame, tile, [guest]) }
   }

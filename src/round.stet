@@ -1,5 +1,5 @@
 // One blackout, a tick at a time: the guests walk, the beam shines, and the notebook keeps up.
-import ./beam { Beam, Brightness, Exposure, Heading, full_exposure, is_in_clear_view }
+import ./beam { Beam, Brightness, Heading, full_exposure, is_in_clear_view }
 import ./guests { Guest, Scene }
 import ./look { Look, Sight, is_true_look }
 import ./notebook { Notebook, allows }
@@ -192,12 +192,6 @@ pub fn Round.time_left(self) -> Duration { tick_time * (last_tick - @tick) }
 pub fn Round.battery(self) -> Int { 100 * brightness_at(@tick) / first_brightness }
 
 pub fn Round.heading(self) -> Heading { @beam.heading }
-
-// How far the beam has got with the face on this tile. It's 0 if there's none in clear view.
-pub fn Round.exposure_at(self, tile: Tile) -> Exposure {
-  [guest] = @truth().guests_at(tile) else return 0
-  @beam.exposures[Int(guest)]
-}
 
 // Where everyone really is, which the player mustn't be shown until they've answered.
 pub fn Round.truth(self) -> Scene { @party.scene(step_at(@tick)) }
