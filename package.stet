@@ -7,3 +7,6 @@ limits src/main.stet
   // The notebook and the screens before the verdict can't ask where the guests really are.
   only src/round may use src/party.Party.scene
   only src/app, src/replay, src/replay_page may use src/round.Round.truth
+
+  // Nor can they call anything that's added to Round later, until it's listed here.
+  only src/app, src/replay, src/replay_page may use src/round.stet except src/round.Round.heading, src/round.Round.battery, src/round.Round.time_left

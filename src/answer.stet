@@ -10,7 +10,13 @@ pub type Answer { pub readonly lines: List<Line>, pub readonly cursor: Size = 0 
   claim @cursor < @lines.size
 
 pub fn Answer.new(truth: Scene) -> Answer {
-  taken = Chair.all.filter(chair => truth.places.has(chair.tile))
+  // Which chairs are taken is all that it gives away.
+  claim identical(result, blank_answer(truth.taken_chairs()))
+
+  blank_answer(truth.taken_chairs())
+}
+
+fn blank_answer(taken: [Chair]) -> Answer {
   var lines = taken.map(chair => Line { question: :who_sits_in(chair) })
   lines.push(Line { question: :who_has_the_brooch })
   Answer { lines }

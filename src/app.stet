@@ -70,3 +70,25 @@ pub fn App.submit(edit self) {
 pub fn App.toggle_following(edit self, guest: Guest) {
   @followed = if @followed == guest { none } else { guest }
 }
+
+// Whether two games differ only in what the player hasn't been shown.
+pub spec fn differ_only_in_secret(one: App, other: App) -> Bool {
+  round.seem_alike(one.round, other.round)
+    and identical(other, App { ..one, rng: other.rng, round: other.round, film: other.film })
+}
+
+// Two games stay alike for as long as the beam shows the same, and the same chairs end up taken.
+// Nothing calls this, since it's only here to be proved.
+pub fn stay_alike(take one: App, take other: App) -> ProofOnly<Bool> {
+  require one.stage is :dark
+
+  claim result
+
+  spec were_alike = differ_only_in_secret(one, other)
+  one.tick()
+  other.tick()
+  spec have_same_chairs = one.round.truth().taken_chairs() == other.round.truth().taken_chairs()
+  spec show_the_same =
+    identical(one.round.look, other.round.look) and (have_same_chairs or not one.round.is_over())
+  proof_only(if were_alike and show_the_same { differ_only_in_secret(one, other) })
+}

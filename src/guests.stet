@@ -1,5 +1,5 @@
 // The six suspects.
-import ./room { Tile }
+import ./room { Chair, Tile }
 
 pub const guest_count = 6
 
@@ -21,4 +21,10 @@ pub fn Scene.guests_at(self, tile: Tile) -> List<Guest> {
   claim every guest: Guest { result.has(guest) == (@place(guest) == tile) }
 
   Guest.all.filter(guest => @place(guest) == tile)
+}
+
+pub fn Scene.taken_chairs(self) -> List<Chair> {
+  claim result == Chair.all.filter(chair => any guest: Guest { @place(guest) == chair.tile })
+
+  Chair.all.filter(chair => @places.has(chair.tile))
 }

@@ -200,3 +200,11 @@ pub fn Round.truth(self) -> Scene { @party.scene(step_at(@tick)) }
 pub proof fn ends_on_the_last_step(round: Round) {
   claim if round.is_over() { round.truth() == round.party.scene(last_step) }
 }
+
+// Whether the player has seen the same of two rounds, whatever the guests are really doing in each.
+pub spec fn seem_alike(one: Round, other: Round) -> Bool {
+  one.tick == other.tick
+    and one.heading() == other.heading()
+    and identical(one.look, other.look)
+    and identical(one.notebook, other.notebook)
+}

@@ -1,7 +1,7 @@
 // Puts the whole screen together, for each stage of the game.
 import extra/tui { Frame, Run }
 import ./answer { Answer }
-import ./app { App }
+import ./app { App, differ_only_in_secret }
 import ./briefing_page
 import ./dark_room
 import ./floor_plan
@@ -35,6 +35,13 @@ pub fn draw(app: App) -> Frame {
   frame.put_row(1, rows - 2, parts.caption)
   frame.put_row(1, rows - 1, parts.keys + help([("q", "quit")]))
   frame
+}
+
+// Until the verdict, nothing on the screen depends on what the guests are really doing.
+pub proof fn gives_nothing_away(one: App, other: App) {
+  require one.stage is not :verdict(_, _) and differ_only_in_secret(one, other)
+
+  claim identical(draw(one), draw(other))
 }
 
 fn briefing_parts(app: App) -> Parts {
