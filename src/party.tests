@@ -1,6 +1,32 @@
-fn planned(seed: Int, max_walkers: Walkers) -> Party {
+pub fn planned(seed: Int, max_walkers: Walkers) -> Party {
   var rng = random.new(seed)
   Party(edit rng, max_walkers)
+}
+
+// The same figures walk the same paths, but two who meet on a tile go on along each other's, and
+// the next guest has the brooch.
+pub fn twin_of(party: Party) -> Party {
+  var paths = Guest.all.map(guest => {
+    List.filled_by(last_step + 1, step => party.scene(step).place(guest))
+  })
+
+  for step in 0..last_step {
+    for i in 0..guest_count {
+      j = paths[..i].find_where(path => path[step] == paths[i][step]) else continue
+      rest = paths[i].split_off(step)
+      other_rest = paths[j].split_off(step)
+      paths[i].append(other_rest)
+      paths[j].append(rest)
+    }
+  }
+
+  var itineraries = party.itineraries
+  for i, tiles in paths {
+    chair = tiles[last_step].chair() else panic("every path ends in a chair")
+    itineraries[i] = Itinerary { tiles, chair }
+  }
+
+  Party { itineraries, thief: Guest.all[(Int(party.thief) + 1) % guest_count] }
 }
 
 test "guests walk a tile at a time, and end in six different chairs" (seed: u32, walkers: Walkers) {

@@ -1,5 +1,6 @@
 // These play the game by its keys, in a Session, which runs the view with no terminal.
 import ./guests { Scene }
+import ./party { Party, planned, twin_of }
 import ./replay { Replay }
 import ./room { Tile }
 
@@ -23,9 +24,11 @@ fn Player.new(seed: Int) -> Player {
   player
 }
 
-fn Player.screen(edit self) -> Text {
-  @session.render((edit provider) => with ui.View = edit provider { show(edit @app) }).text()
+fn Player.frame(edit self) -> Frame {
+  @session.render((edit provider) => with ui.View = edit provider { show(edit @app) })
 }
+
+fn Player.screen(edit self) -> Text { @frame().text() }
 
 fn Player.press(edit self, keys: Str) {
   @session.send_keys(keys)
@@ -228,5 +231,82 @@ test "no keys break the game, at any stage" (seed: u8, choices: List<u8>) {
     }
 
     expect player.screen().contains("q quit")
+  }
+}
+
+// A player at the briefing for this party.
+fn invited_to(party: Party) -> Player {
+  var player = at_briefing(0)
+  player.app.round = round.Round(party)
+  player
+}
+
+// Two players, who press the same keys at the same times, at parties that look alike in silhouette.
+type Twins { one: Player, other: Player }
+
+fn Twins.new(seed: Int) -> Twins {
+  party = planned(seed, 6)
+  Twins { one: invited_to(party), other: invited_to(twin_of(party)) }
+}
+
+// Presses the keys and lets a tick go by. Then it compares the screens, colors and all.
+fn Twins.look_the_same_after(edit self, keys: Str) -> Bool {
+  @one.frame_after(keys).runs() == @other.frame_after(keys).runs()
+}
+
+fn Player.frame_after(edit self, keys: Str) -> Frame {
+  if not keys.is_empty() { @press(keys) }
+  @session.advance(round.tick_time)
+  @frame()
+}
+
+test "two evenings that a sweep can't tell apart look the same until the verdict" {
+  var twins = Twins(each(0, 2))  // With these seeds, some guests end in other chairs.
+  for keys in ["", "\r ", "p", "c", "p", "c"] { expect twins.look_the_same_after(keys) }
+  while twins.one.app.stage is :dark { expect twins.look_the_same_after("") }
+  expect twins.one.app.round.truth().places != twins.other.app.round.truth().places
+  for key in "abcdefa".chars { expect twins.look_the_same_after("{key}") }
+  expect not twins.look_the_same_after("\r")
+}
+
+// A key, and the ticks that go by before the next one.
+data Move { key: KeyNumber, ticks: MoveTicks }
+type KeyNumber = Int where 0 <= it < dark_key_count
+type MoveTicks = Int where 0 <= it <= 24
+type Moves = List<Move> where it.size <= 10
+
+const dark_key_count = 14
+
+const keys_in_the_dark: [Str; dark_key_count] = [
+  left,
+  right,
+  " ",
+  "1",
+  "2",
+  "3",
+  "4",
+  "5",
+  "6",
+  "7",
+  "8",
+  "a",
+  "d",
+  "p",
+]
+
+fn Twins.have_the_same_look(self) -> Bool { @one.app.round.look == @other.app.round.look }
+
+test "two evenings look the same until the beam tells them apart" (seed: u8, moves: Moves) {
+  var twins = Twins(seed)
+  expect twins.look_the_same_after("\r")
+  for move in moves {
+    is_same = twins.look_the_same_after(keys_in_the_dark[move.key])
+    if not twins.have_the_same_look() { return }
+    expect is_same
+    for _ in 0..move.ticks {
+      twins.one.app.tick()
+      twins.other.app.tick()
+      if not twins.have_the_same_look() { return }
+    }
   }
 }
