@@ -23,7 +23,7 @@ pub fn draw(look: Look, notebook: Notebook, battery: Int, followed: Guest?) -> F
   for tile, sight in look.sights {
     match sight {
       :nobody => {}
-      :silhouette => draw_silhouette(edit frame, look, notebook, tile)
+      :silhouette => draw_silhouette(edit frame, notebook, tile)
       :crowd => put(edit frame, tile, "▙▟", ink(night, on: backdrop))
       :face(guest, hands) =>
         floor_plan.put_face(edit frame, tile, guest, has_brooch: hands == :brooch)
@@ -33,18 +33,33 @@ pub fn draw(look: Look, notebook: Notebook, battery: Int, followed: Guest?) -> F
   frame
 }
 
-// A silhouette that the notebook can name takes that guest's color. Any other is black, with a
-// question mark over its head.
-fn draw_silhouette(edit frame: Frame, look: Look, notebook: Notebook, tile: Tile) {
+// A silhouette that the notebook can name takes that guest's color. Any other is black, with
+// question marks next to it.
+fn draw_silhouette(edit frame: Frame, notebook: Notebook, tile: Tile) {
   if notebook.candidates(tile) is [guest] {
     return put(edit frame, tile, "▟▙", ink(color_of(guest)))
   }
 
   put(edit frame, tile, "▟▙", ink(night, on: backdrop))
-  tag = Tile { x: tile.x, y: if tile.y > -room.half_height { tile.y - 1 } else { tile.y + 1 } }
-  if look.sights.get(tag) is none | some(:nobody) {
+  if tag_tile(notebook, tile) is some(tag) {
     put(edit frame, tag, "??", ink(night, on: backdrop, bold: true))
   }
+}
+
+// The question marks go above the silhouette, or else below or beside it.
+fn tag_tile(notebook: Notebook, figure: Tile) -> Tile? {
+  // They never cover a place where a guest could be, which would make it look ruled out.
+  claim if result is some(tag) {
+    every guest: Guest { not notebook.could_be_at(guest, tag) }
+  }
+
+  for (right, down) in [(0, -1), (0, 1), (1, 0), (-1, 0)] {
+    (x, y) = (figure.x + right, figure.y + down)
+    if x.abs() > room.half_width or y.abs() > room.half_height { continue }
+    if notebook.candidates(Tile { x, y }).is_empty() { return Tile { x, y } }
+  }
+
+  none
 }
 
 // One line that says who is in the beam.

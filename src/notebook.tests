@@ -9,6 +9,13 @@ fn Notebook.see(edit self, sights: [(Tile, Sight)]) {
   @record(Look { sights: Map.of_pairs(sights) })
 }
 
+// A notebook with whatever clouds a screen's test needs.
+pub fn notebook_with(cloud_of: fn(Guest) -> List<Tile>, suspects: [Guest] = Guest.all) -> Notebook {
+  var notebook = Notebook { ..Notebook(), suspects: Set.of(suspects) }
+  for i, guest in Guest.all { notebook.clouds[i] = Set.of(cloud_of(guest)) }
+  notebook
+}
+
 // Ada was on the left and Basil on the right, one step ago. The others were seen in their chairs.
 fn near_miss() -> Notebook {
   var notebook = Notebook()

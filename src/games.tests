@@ -1,0 +1,68 @@
+// Whole games for the screens' tests, and a way to read back what they draw.
+import extra/tui { Frame, Run, Style }
+import ./app { App, Evening }
+import ./floor_plan
+import ./guests { Guest }
+import ./paint { Rgb }
+import ./room { Tile }
+import ./screen
+
+// Plays a blackout, and visits the game at each tick of it. The player sweeps for two seconds and
+// rests for two, so that they see some faces but the paths still mix.
+pub fn play(seed: Int, evening: Evening, visit: fn(App)) -> App {
+  var app = App(seed)
+  while app.evening != evening { app.change_evening(1) }
+  app.start()
+  while app.stage is :dark {
+    visit(app)
+    if app.round.tick % 20 == 0 { app.steering.toggle_sweep() }
+    app.tick()
+  }
+
+  app
+}
+
+// All 64 sets of guests, from nobody to everyone.
+pub fn groups() -> List<List<Guest>> {
+  List.filled_by(64, bits => Guest.all.filter(guest => ((bits >> Int(guest)) & 1) == 1))
+}
+
+pub data Cell { char: Char, style: Style }
+
+pub fn Cell.has_color(self, color: Rgb) -> Bool { @style.color == paint.ink(color).color }
+
+pub fn Cell.is_on(self, color: Rgb) -> Bool { @style.background == paint.ink(color).color }
+
+pub data Drawing { rows: List<List<Cell>> }
+
+pub fn Drawing.new(frame: Frame) -> Drawing {
+  Drawing { rows: frame.runs().map(runs => cells_of(runs, frame.columns)) }
+}
+
+fn cells_of(runs: [Run], columns: Size) -> List<Cell> {
+  var cells = List<Cell>()
+  for run in runs {
+    for char in run.text.chars { cells.push(Cell { char, style: run.style }) }
+  }
+
+  cells.grow_to(columns, Cell { char: ' ', style: Style {} })
+  cells
+}
+
+// These read the whole screen, so that they also check what each part of it is given.
+pub fn room_of(app: App) -> Drawing { Drawing { rows: copy Drawing(screen.draw(app)).rows[1..] } }
+
+pub fn page_of(app: App) -> Drawing {
+  Drawing { rows: room_of(app).rows.map(row => copy row[floor_plan.columns..]) }
+}
+
+pub fn caption_of(app: App) -> Text { screen.draw(app).text().lines()[22].trim() }
+
+pub fn Drawing.text(self, column: Int, row: Int, width: Int) -> Text {
+  @rows[row][column..column + width].map(cell => "{cell.char}").join("")
+}
+
+// The two characters that a room has for a tile.
+pub fn Drawing.picture(self, tile: Tile) -> Text { @text(2 * tile.x + 23, tile.y + 10, 2) }
+
+pub fn Drawing.cell(self, tile: Tile) -> Cell { @rows[tile.y + 10][2 * tile.x + 23] }
