@@ -1,4 +1,4 @@
-import ./app { Evening }
+import ./app { App, Evening }
 import ./games { Drawing, groups, play, room_of }
 import ./notebook { notebook_with }
 import ./room { Chair }
@@ -28,7 +28,6 @@ test "the floor shows every group of guests who could be on a tile" {
 
 test "outside the beam, the floor shows each cloud in full, or the one that's followed" {
   _ = play(1, each(Evening.all), app => {
-    if app.round.tick % 7 != 0 { return }
     var shown = copy app
     shown.followed = Guest.all.get(app.round.tick % 12)
     drawn = room_of(shown)
@@ -55,4 +54,57 @@ test "question marks take the first tile next to a silhouette where nobody could
   for tile in around[..clouded] { expect_cloud(drawn, tile, Guest.all) }
   expect room.all_tiles.filter(tile => drawn.picture(tile) == "??")
     == around[clouded..].first_items(1)
+}
+
+// What the beam should show on a lit tile. Who is there, and what they hold, come from the truth.
+fn true_picture(app: App, tile: Tile) -> Text? {
+  truth = app.round.truth()
+  match truth.guests_at(tile) {
+    [] => none
+    [_] if app.round.look.sights[tile] == :silhouette => "▟▙"
+    [guest] if guest == truth.thief and tile.chair() is none => "{guest.title[..1]}◆"
+    [guest] => guest.title[..2]
+    else => "▙▟"
+  }
+}
+
+test "the beam draws each figure as it really is, and the brooch only on the thief" {
+  var seen = Set<Text>()
+  for seed in 0..3 {
+    _ = play(seed, :pandemonium, app => {
+      drawn = room_of(app)
+      for tile in beam.cone(app.round.heading()) {
+        if not tile.is_floor() { continue }
+        (picture, cell) = (drawn.picture(tile), drawn.cell(tile))
+        expected = true_picture(app, tile) else {
+          expect picture is "░░" | "[]" | "??" and not cell.is_on(night)
+          continue
+        }
+
+        expect picture == expected
+        seen.add(if picture.contains("◆") { "◆" } else { picture })
+
+        // A guest's color is kept for a figure that can be nobody else.
+        colors = Guest.all.filter(guest => {
+          cell.has_color(color_of(guest)) or cell.is_on(color_of(guest))
+        })
+
+        is_named = app.round.notebook.candidates(tile).size == 1
+        expect colors == if is_named { app.round.truth().guests_at(tile) } else { [] }
+      }
+
+      expect room.all_tiles.count(tile => drawn.picture(tile).contains("◆"))
+        == app.round.look.sights.count((_, sight) => sight is :face(_, :brooch))
+    })
+  }
+
+  expect seen == Set.of(["◆", "▟▙", "▙▟", "Ad", "Ba", "Co", "Dm", "Ed", "Fe"])
+}
+
+test "only a face that's seen with the brooch is drawn with it" {
+  (guest, hands) = (each(Guest.all), each(Hands.all))
+  look = Look { sights: Map.of_pairs([(bare_floor, :face(guest, hands))]) }
+  notebook = notebook_with(other => if other == guest { [bare_floor] } else { [] })
+  expect Drawing(draw(look, notebook, 100, none)).picture(bare_floor)
+    == if hands == :brooch { "{guest.title[..1]}◆" } else { guest.title[..2] }
 }

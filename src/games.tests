@@ -5,17 +5,21 @@ import ./floor_plan
 import ./guests { Guest }
 import ./paint { Rgb }
 import ./room { Tile }
+import ./round { detective_turn }
 import ./screen
 
-// Plays a blackout, and visits the game at each tick of it. The player sweeps for two seconds and
-// rests for two, so that they see some faces but the paths still mix.
+// Plays a blackout, and visits the game at each tick of it. The player stops for faces at
+// first, and just sweeps for the last 24 seconds, so that the paths mix.
 pub fn play(seed: Int, evening: Evening, visit: fn(App)) -> App {
   var app = App(seed)
   while app.evening != evening { app.change_evening(1) }
   app.start()
   while app.stage is :dark {
     visit(app)
-    if app.round.tick % 20 == 0 { app.steering.toggle_sweep() }
+    if app.round.time_left() < 24s or detective_turn(app.round) == :clockwise {
+      app.steering.nudge(:clockwise)
+    }
+
     app.tick()
   }
 

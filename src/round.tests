@@ -110,7 +110,7 @@ test "care all round beats a late rush, which beats never stopping for a face" {
 }
 
 // Also stays with any suspect who's on their feet, until their hands show.
-fn detective_turn(round: Round) -> Turn {
+pub fn detective_turn(round: Round) -> Turn {
   is_watching_suspect = round.notebook.suspects.size > 1
     and round.look.sights.any((tile, sight) => {
       sight == :silhouette
