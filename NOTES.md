@@ -25,6 +25,7 @@
 - The thief always leaves their chair at least once.
 - Two guests can squeeze onto one tile. The beam then shows a huddle, and both faces start again.
 - A silhouette's `??` goes on a neighboring tile where nobody could be, and is left out if there's none.
+- The caption leaves out any figures that don't fit on its line, and then ends with `…`.
 - Nothing casts a shadow, so the beam shows everyone in its cone.
 - The beam turns 15 degrees in a tenth of a second at most, even when it swings to a chair.
 - The clock stops while the terminal is smaller than 80 by 24.

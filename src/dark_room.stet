@@ -11,6 +11,9 @@ import ./room { Tile }
 
 const backdrop = floor_plan.Light.strong.floor
 
+// This leaves room on the screen for the mark that says there's more.
+const caption_columns = 77
+
 // If a guest is being followed, theirs is the only cloud on the floor.
 pub fn draw(look: Look, notebook: Notebook, battery: Int, followed: Guest?) -> Frame {
   var frame = floor_plan.under_beam("Dining room", look, battery)
@@ -66,7 +69,16 @@ fn tag_tile(notebook: Notebook, figure: Tile) -> Tile? {
 pub fn caption(look: Look, notebook: Notebook) -> List<Run> {
   figures = look.sights.filter_map((tile, sight) => describe(look, notebook, tile, sight))
   if figures.is_empty() { return [words("Nobody in the beam.", muted)] }
-  figures.join([words("   ")])
+
+  // The screen's edge mustn't cut a figure's names short, which would rule out the rest of them.
+  var line = figures[0]
+  for figure in figures[1..] {
+    longer = line + [words("   ")] + figure
+    if tui.row_width(longer) > caption_columns { return line + [words(" …", muted)] }
+    line = longer
+  }
+
+  line
 }
 
 fn describe(look: Look, notebook: Notebook, tile: Tile, sight: Sight) -> List<Run>? {

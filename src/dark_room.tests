@@ -1,5 +1,5 @@
 import ./app { App, Evening }
-import ./games { Drawing, groups, play, room_of }
+import ./games { Drawing, caption_of, groups, play, room_of }
 import ./notebook { notebook_with }
 import ./room { Chair }
 
@@ -107,4 +107,67 @@ test "only a face that's seen with the brooch is drawn with it" {
   notebook = notebook_with(other => if other == guest { [bare_floor] } else { [] })
   expect Drawing(draw(look, notebook, 100, none)).picture(bare_floor)
     == if hands == :brooch { "{guest.title[..1]}◆" } else { guest.title[..2] }
+}
+
+// What the caption should say of the figure on a lit tile.
+fn words_for(look: Look, notebook: Notebook, tile: Tile) -> Text? {
+  guests = Guest.all.filter(guest => notebook.could_be_at(guest, tile))
+  names: Text = if guests is [only] {
+    only.title
+  } else {
+    guests.map(guest => guest.title[..1]).join("") + "?"
+  }
+
+  match look.sights[tile] {
+    :nobody => none
+    :silhouette => {
+      filled = (8 * look.exposures[tile]).ceil_div(100)
+      "{names} {"━".repeat(filled)}{"─".repeat(8 - filled)}"
+    }
+    :crowd => "A huddle: {names}"
+    :face(guest, :hidden) => "It's {guest.title}."
+    :face(guest, :empty) => "It's {guest.title}, empty-handed."
+    :face(guest, :brooch) => "It's {guest.title}, with the brooch!"
+  }
+}
+
+fn text_of(runs: [Run]) -> Text { runs.map(run => run.text).join("") }
+
+test "the caption names everyone whom a figure could be" {
+  (group, sight) = (each(groups()[1..]), each(Sight.silhouette, :crowd))
+  notebook = notebook_with(guest => if group.has(guest) { [bare_floor] } else { [] })
+  look = Look {
+    sights: Map.of_pairs([(bare_floor, sight)]),
+    exposures: Map.of_pairs([(bare_floor, 30)]),
+  }
+
+  expect text_of(caption(look, notebook)) == words_for(look, notebook, bare_floor)
+}
+
+// A figure is described in full or not at all, and as many are described as there's room for.
+fn expect_caption(app: App) {
+  look = app.round.look
+  figures = look.sights.filter_map((tile, _) => words_for(look, app.round.notebook, tile))
+  var fitting = copy figures
+  while fitting.join("   ").char_count() > 77 { _ = fitting.pop() }
+  ending = if fitting.size < figures.size { " …" } else { "" }
+  expect caption_of(app)
+    == if figures.is_empty() { "Nobody in the beam." } else { fitting.join("   ") + ending }
+}
+
+test "the caption describes each figure in the beam" {
+  _ = play(each(0..4), :pandemonium, app => expect_caption(app))
+}
+
+test "a caption that's too long for the screen leaves out whole figures, and says so" {
+  var app = App(42)
+  app.change_evening(1)
+  app.start()
+  for _ in 0..2 { app.steering.nudge(:clockwise) }
+  while app.round.tick < 231 {
+    app.tick()
+    expect_caption(app)
+  }
+
+  expect caption_of(app) == "It's Edith, empty-handed.   It's Dmitri, empty-handed. …"
 }
