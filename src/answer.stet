@@ -1,5 +1,5 @@
 // The player's answer when the power returns, and how it's marked.
-import ./guests { Guest, Scene }
+import ./guests { Guest, Scene, has_shared_tile }
 import ./room { Chair }
 
 pub type Question = who_sits_in(Chair) | who_has_the_brooch
@@ -62,6 +62,11 @@ pub fn Question.label(self) -> Text {
 
 // The right name for a question, or none if it asks about an empty chair.
 pub fn Question.solution(self, truth: Scene) -> Guest? {
+  claim if result is some(guest) { is_true_answer(self, guest, truth) }
+  claim if result is none {
+    every guest: Guest { not is_true_answer(self, guest, truth) }
+  }
+
   match self {
     :who_sits_in(chair) => Guest.all.first_where(guest => truth.place(guest) == chair.tile)
     :who_has_the_brooch => truth.thief
@@ -70,9 +75,7 @@ pub fn Question.solution(self, truth: Scene) -> Guest? {
 
 pub fn Line.is_right(self, truth: Scene) -> Bool {
   // No two guests share a tile when the power returns.
-  claim if not has_shared_tile(truth) {
-    result == (@name is some(guest) and is_true_answer(@question, guest, truth))
-  }
+  claim if not has_shared_tile(truth) { result == is_true_line(self, truth) }
 
   @name is not none and @name == @question.solution(truth)
 }
@@ -84,15 +87,21 @@ spec fn is_true_answer(question: Question, guest: Guest, truth: Scene) -> Bool {
   }
 }
 
-spec fn has_shared_tile(scene: Scene) -> Bool {
-  any guest: Guest {
-    any other: Guest { guest != other and scene.place(guest) == scene.place(other) }
-  }
+spec fn is_true_line(line: Line, truth: Scene) -> Bool {
+  line.name is some(guest) and is_true_answer(line.question, guest, truth)
 }
 
 pub data Score { seats: Int, has_caught_thief: Bool }
 
 pub fn Answer.score(self, truth: Scene) -> Score {
+  claim if not has_shared_tile(truth) {
+    result.seats
+      == @lines.count(line => line.question is :who_sits_in(_) and is_true_line(line, truth))
+  }
+
+  claim result.has_caught_thief
+    == @lines.any(line => line.question == :who_has_the_brooch and line.name == truth.thief)
+
   right = @lines.filter(line => line.is_right(truth))
   Score {
     seats: right.count(line => line.question is :who_sits_in(_)),

@@ -48,6 +48,18 @@ pub fn App.start(edit self) {
 }
 
 pub fn App.tick(edit self) {
+  // The player is asked just when the power returns, about the chairs that are taken then.
+  claim if old @stage is :dark {
+    if @round.is_over() {
+      @stage is :naming(answer) and identical(answer, Answer(@round.truth()))
+    } else {
+      @stage is :dark
+    }
+  }
+
+  // The guests move only in the dark.
+  claim old @stage is :dark or identical(@round, old @round)
+
   match edit @stage {
     :briefing | :paused | :naming(_) => {}
     :dark => {
@@ -61,6 +73,13 @@ pub fn App.tick(edit self) {
 
 // Does nothing until every line has a name.
 pub fn App.submit(edit self) {
+  // The answer that's marked is the one that the player gave.
+  claim if old @stage is :naming(given) and given.is_complete() {
+    @stage is :verdict(marked, _) and identical(marked, given)
+  } else {
+    identical(self, old self)
+  }
+
   if @stage is :naming(answer) and answer.is_complete() {
     @stage = :verdict(answer, Replay(replace(edit @film, [])))
     @followed = none

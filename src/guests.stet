@@ -28,3 +28,9 @@ pub fn Scene.taken_chairs(self) -> List<Chair> {
 
   Chair.all.filter(chair => @places.has(chair.tile))
 }
+
+pub spec fn has_shared_tile(scene: Scene) -> Bool {
+  any guest: Guest {
+    any other: Guest { guest != other and scene.place(guest) == scene.place(other) }
+  }
+}

@@ -1,6 +1,6 @@
 // One blackout, a tick at a time: the guests walk, the beam shines, and the notebook keeps up.
 import ./beam { Beam, Brightness, Heading, full_exposure, is_in_clear_view }
-import ./guests { Guest, Scene }
+import ./guests { Guest, Scene, has_shared_tile }
 import ./look { Look, Sight, is_true_look }
 import ./notebook { Notebook, allows }
 import ./party { Party, Step, last_step }
@@ -199,6 +199,16 @@ pub fn Round.truth(self) -> Scene { @party.scene(step_at(@tick)) }
 // A round ends on the step at which everyone is proved to be in a chair of their own.
 pub proof fn ends_on_the_last_step(round: Round) {
   claim if round.is_over() { round.truth() == round.party.scene(last_step) }
+}
+
+// So the scene that an answer is marked against has each guest alone in exactly one chair.
+pub proof fn ends_with_everyone_seated(round: Round) {
+  require round.is_over()
+
+  claim not has_shared_tile(round.truth())
+  claim every guest: Guest {
+    Chair.all.count(chair => chair.tile == round.truth().place(guest)) == 1
+  }
 }
 
 // Whether the player has seen the same of two rounds, whatever the guests are really doing in each.
