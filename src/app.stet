@@ -43,6 +43,8 @@ pub fn App.change_evening(edit self, by: Int) {
 }
 
 pub fn App.start(edit self) {
+  claim @film.size == 1 and identical(@film[0].value, @round) and identical(@round, old @round)
+
   @film = [Frozen.of(@round)]
   @stage = :dark
 }
@@ -57,8 +59,12 @@ pub fn App.tick(edit self) {
     }
   }
 
-  // The guests move only in the dark.
-  claim old @stage is :dark or identical(@round, old @round)
+  // The guests move only in the dark, and each tick of that is filmed.
+  claim if old @stage is :dark {
+    @round.tick == old @round.tick + 1 and identical(@film, old @film + [Frozen.of(@round)])
+  } else {
+    identical(@round, old @round) and identical(@film, old @film)
+  }
 
   match edit @stage {
     :briefing | :paused | :naming(_) => {}
@@ -73,9 +79,11 @@ pub fn App.tick(edit self) {
 
 // Does nothing until every line has a name.
 pub fn App.submit(edit self) {
-  // The answer that's marked is the one that the player gave.
+  // The answer that's marked is the one that the player gave, and the replay has the whole film.
   claim if old @stage is :naming(given) and given.is_complete() {
-    @stage is :verdict(marked, _) and identical(marked, given)
+    @stage is :verdict(marked, replay)
+      and identical(marked, given)
+      and identical(replay.film, old @film)
   } else {
     identical(self, old self)
   }

@@ -8,7 +8,7 @@ pub type Film = List<Frozen<Round>>
 // How many times faster than life it plays.
 const speed = 2
 
-pub type Replay { film: Film, at: Size = 0, pub readonly is_playing: Bool = true }
+pub type Replay { pub readonly film: Film, at: Size = 0, pub readonly is_playing: Bool = true }
   where at < film.size
 
 pub fn Replay.new(take film: Film) -> Replay {
@@ -45,6 +45,12 @@ fn Replay.is_at_end(self) -> Bool { @at == @film.size - 1 }
 
 // Where a guest has been, up to now and for at most this many ticks.
 pub fn Replay.footprints(self, guest: Guest, ticks: Size) -> List<Tile> {
+  claim every tile in result {
+    any at in max(@at + 1 - ticks, 0)..@at + 1 { @film[at].truth().place(guest) == tile }
+  }
+
+  claim every at in max(@at + 1 - ticks, 0)..@at + 1 { result.has(@film[at].truth().place(guest)) }
+
   var tiles = @film[..@at + 1].last_items(ticks).map(each => each.truth().place(guest))
   tiles.dedup()
   tiles

@@ -1,6 +1,8 @@
 import ./app { App, Evening }
-import ./games { caption_of, page_of, play }
-import ./room { Chair }
+import ./games { Drawing, caption_of, page_of, play, room_of }
+import ./room { Chair, Tile }
+import ./round { Round }
+import ./beam
 
 // Gives these names for the taken chairs in turn and then for the brooch, and submits them.
 fn answered(take app: App, names: [Guest]) -> App {
@@ -47,4 +49,56 @@ test rank {
   3, true  => "Right thief, muddled story."
   4, false => "Close, but no brooch."
   3, false => "Left in the dark."
+}
+
+// The guest whose color this tile is drawn in or on.
+fn owner_of(drawn: Drawing, tile: Tile) -> Guest? {
+  cell = drawn.cell(tile)
+  Guest.all.first_where(guest => cell.has_color(color_of(guest)) or cell.is_on(color_of(guest)))
+}
+
+// `lived` has the round at each tick up to the one that's drawn.
+fn expect_replayed(drawn: Drawing, lived: [Round], followed: Guest?) {
+  then = lived[lived.size - 1]
+  truth = then.truth()
+  var trails = Set<(Guest, Tile)>()
+  for earlier in if followed is none { lived.last_items(48) } else { lived } {
+    for guest in Guest.all {
+      if (followed else guest) == guest { trails.add((guest, earlier.truth().place(guest))) }
+    }
+  }
+
+  for tile in room.floor {
+    (picture, owner) = (drawn.picture(tile), owner_of(drawn, tile))
+    here = truth.guests_at(tile)
+    if not here.is_empty() {
+      expect owner is some(guest)
+        and here.has(guest)
+        and picture == if guest == truth.thief { "{guest.title[..1]}◆" } else { guest.title[..2] }
+      if followed is some(guest) and here.has(guest) { expect owner == guest }
+    } else if Guest.all.any(guest => trails.has((guest, tile))) {
+      expect picture == "••" and owner is some(guest) and trails.has((guest, tile))
+    } else if followed is some(guest) and then.notebook.could_be_at(guest, tile) {
+      expect if tile.chair() is none { picture == "{guest.initial} " } else { owner == guest }
+    } else {
+      floor = if beam.cone(then.heading()).has(tile) { "░░" } else { "  " }
+      expect owner is none and picture == if tile.chair() is none { floor } else { "[]" }
+    }
+  }
+}
+
+test "the replay draws each guest, their own trail, the brooch and the beam as they really were" {
+  var lived = List<Round>()
+  ended = play(3, each(Evening.all), app => lived.push(app.round))
+  lived.push(ended.round)
+
+  var app = answered(ended, Guest.all + [Guest.ada])
+  for tick in 0..=last_tick by 2 {
+    for followed in [none, some(Guest.all[tick / 2 % guest_count])] {
+      app.followed = followed
+      expect_replayed(room_of(app), lived[..=tick], followed)
+    }
+
+    app.tick()
+  }
 }
