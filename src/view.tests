@@ -218,6 +218,18 @@ test "p stops the clock until it's pressed again" {
   expect player.app.round.tick == 20
 }
 
+test "n gives up a case only while it's paused, and nothing of it is left in the next" {
+  var player = Player(1)
+  first = player.app.round.truth()
+  player.wait(1s)
+  player.press("n")
+  expect player.app.stage is :dark and player.app.round.tick == 10
+  player.press("apn")
+  expect player.app.stage is :briefing and player.app.round.truth() != first
+  player.press("\r")
+  expect player.app.film.map(each => each.tick) == [0] and player.app.followed is none
+}
+
 test "no keys break the game, at any stage" (seed: u8, choices: List<u8>) {
   var player = at_briefing(seed)
   for choice in choices.first_items(40) {
