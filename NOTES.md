@@ -1,6 +1,10 @@
 # Notes
 
 ## Open questions about the spec
+- **Is the gauge beside a silhouette part of what the beam shows?** Here it is. It follows a guest
+  who steps within the beam, so when two silhouettes change places, a player who watches the gauges
+  can tell them apart though the notebook can't. The alternative is to start a face again at each
+  step, but a step comes sooner than a face does, so no walker's hands would ever show.
 - **Does the notebook know where everyone began?** It may use only what the beam revealed, so a
   round opens with a roll call: before the clock starts, the beam shows the face in each chair.
 - **Why name the guests once the lights are on?** They hide behind their menus. The player sees

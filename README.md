@@ -30,26 +30,54 @@ It needs a terminal of at least 80 by 24, and looks best with 256 colors or more
 
 ## What's proved
 For every seed, and however the beam is moved:
-- The notebook never rules out a guest's true place, and never clears the real thief.
-- With each step, a guest's possible places grow by exactly one step's walk. A look never adds to
-  them, and removes each place where it saw nobody, or someone else's face.
-- What the beam reports is true, and is about the lit tiles only. It reports a face only once that
-  has gathered enough light without a break.
-- Each guest moves at most one tile at a time, and never onto the table. The brooch never changes
-  hands.
-- When the power returns, each guest is in exactly one chair, and no two share one.
-- A line of your answer is marked right exactly when it's true.
+- **The notebook is never wrong.** It never rules out a guest's true place, and never clears the
+  real thief.
+- **It knows only what the beam showed.** At the roll call and at each tick, it keeps every story
+  that fits the looks and the guests' speed, and not just the true one. A tick's entry follows from
+  the last one, the time and your own beam's look, and from nothing else.
+- **It keeps up.** With each step, a guest's possible places grow by exactly one step's walk. A look
+  never adds to them, and removes each place where it saw nobody, or someone else's face.
+- **The beam never lies.** What it reports is true, and is about the lit tiles only. It reports a
+  face exactly when that has gathered enough light without a break, and the hands too if the guest
+  is out of a chair. It turns by at most one heading in a tick.
+- **The screen gives nothing away before the verdict.** Two games with the same time, heading, look,
+  notebook and choices of yours are drawn the same, colors and all, whatever their guests are really
+  doing. With each tick they stay that way, if the beam shows the same and the same chairs end up
+  taken. A look includes the gauge on each silhouette.
+- **Nobody jumps.** Each guest moves at most one tile at a time, and never onto the table. The
+  brooch never changes hands.
+- **Everyone ends in a chair.** When the power returns, each guest is in exactly one chair, and no
+  two share one.
+- **Marking is fair.** The answer that's marked is the one that you submitted. A line is marked
+  right exactly when it's true of the final seating, and the score counts just those lines.
+- **The replay's film is the round that you played.** Each tick adds a copy of the round to it, and
+  a guest's footprints are the places that the film has for that guest.
 
-The build also refuses any code in the notebook, or in the screens before the verdict, that asks for
-the guests' true places.
+The build also refuses any code in the notebook, the keys or the screens before the verdict that
+asks the round for the guests' true places, or calls any of its methods but those for the heading,
+the battery and the time left.
+
+The proofs stop at the values that the screens are given. They say that a screen can't depend on a
+secret, but not that it draws the right thing. They cover the calls that return, so they don't rule
+out a crash or an endless loop.
 
 ## What's only tested
-- That the notebook can be rebuilt from the looks and the time alone, and that it makes its further
-  deductions, such as naming a silhouette by elimination. It reasons about one tile at a time, so
-  you can sometimes work out more than it does.
-- The beam's shape, how long a face takes, and that careful play pays off and finds the thief.
-- That the search for a guest's route ends, and that nobody sits on a lap partway through.
-- The keys, the screens, adding up the score, and that the replay draws what happened.
+- **What the screens draw.** Tests read whole games back from the screen, cell by cell. They compare
+  the floor, the caption, the maps, the notes and the "Could be" column with the notebook, and the
+  figures, the `◆`, the verdict and the replay with the truth. Of all that, it's only proved that a
+  silhouette's `??` is given a tile where nobody could be.
+- **The keys and the timer,** including that they give nothing away. Two evenings that begin with
+  the same seating are played with the same keys, and have to look the same until the beam tells
+  them apart.
+- **The notebook's further deductions,** such as naming a silhouette by elimination, and that the
+  roll call places everyone. It reasons about one tile at a time, so you can sometimes work out more
+  than it does.
+- **The room's and the beam's shapes,** which the proofs take as given. Also how many seconds a
+  step and a face take, and that careful play pays off and finds the thief.
+- **The guests' plans:** that the search for a route ends, that the thief gets up, and that nobody
+  sits on a lap partway through.
+- **The answer's form and the replay's controls:** that there's a line for each chair that's taken,
+  editing it, and which moment of the film is shown or marked against.
 
 Indexes and arithmetic that aren't proved are checked as the game runs.
 
