@@ -107,7 +107,7 @@ pub spec fn differ_only_in_secret(one: App, other: App) -> Bool {
 // Two games stay alike for as long as the beam shows the same, and the same chairs end up taken.
 // Nothing calls this, since it's only here to be proved.
 pub fn stay_alike(take one: App, take other: App) -> ProofOnly<Bool> {
-  require one.stage is :dark
+  require one.stage is not :verdict(_, _)
 
   claim result
 
