@@ -1,5 +1,5 @@
 import ./app { App, Evening }
-import ./games { Drawing, caption_of, groups, play, room_of }
+import ./games { Drawing, caption_of, groups, play, room_of, shown_with }
 import ./notebook { notebook_with }
 import ./room { Chair }
 
@@ -170,4 +170,22 @@ test "a caption that's too long for the screen leaves out whole figures, and say
   }
 
   expect caption_of(app) == "It's Edith, empty-handed.   It's Dmitri, empty-handed. …"
+}
+
+// The tile as a terminal with 16 colors shows it, when only this guest could be there.
+fn in_16_colors(guest: Guest, sights: [(Tile, Sight)]) -> tui.Style {
+  notebook = notebook_with(other => if other == guest { [bare_floor] } else { [] })
+  drawn = Drawing(draw(Look { sights: Map.of_pairs(sights) }, notebook, 100, none))
+  shown_with(:ansi16, drawn.cell(bare_floor).style)
+}
+
+test "with 16 colors, Ada's silhouette isn't Dmitri's, and Cora's isn't Felix's" {
+  (one, other) = each((Guest.ada, Guest.dmitri), (Guest.cora, Guest.felix))
+  sights = [(bare_floor, Sight.silhouette)]
+  expect in_16_colors(one, sights) != in_16_colors(other, sights)
+}
+
+test "with 16 colors, Ada's letter shows on her cloud" {
+  style = in_16_colors(:ada, [])
+  expect style.color != style.background
 }

@@ -1,4 +1,5 @@
 // Whole games for the screens' tests, and a way to read back what they draw.
+import colors { ColorSupport }
 import extra/tui { Frame, Run, Style }
 import ./app { App, Evening }
 import ./floor_plan
@@ -36,6 +37,13 @@ pub data Cell { char: Char, style: Style }
 pub fn Cell.has_color(self, color: Rgb) -> Bool { @style.color == paint.ink(color).color }
 
 pub fn Cell.is_on(self, color: Rgb) -> Bool { @style.background == paint.ink(color).color }
+
+// The style that's left once its colors have been rounded to those that a terminal has.
+pub fn shown_with(palette: ColorSupport, style: Style) -> Style {
+  sent = tui.format_runs([Run { text: "x", style }], palette)
+  (codes, _) = sent.trim_prefix("\x1b[").cut('m')
+  Style {}.after_codes(codes)
+}
 
 pub data Drawing { rows: List<List<Cell>> }
 
