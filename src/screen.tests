@@ -1,0 +1,47 @@
+import colors { ColorSupport }
+import extra/tui { Style }
+import ./games { play, shown_with }
+import ./guests { Guest }
+
+const palettes: [ColorSupport] = [:ansi16, :ansi256, :true_color]
+
+test "each guest has a color of their own, on every terminal that has colors" {
+  palette = each(palettes)
+  shown = Guest.all.map(guest => shown_with(palette, paint.name(guest).style).color)
+  expect shown.all(color => shown.count(other => other == color) == 1)
+}
+
+// Notes the style of all that's written. The beam's texture is only there for when colors aren't.
+fn note_styles(edit samples: Map<Style, Text>, app: App) {
+  for row in draw(app).runs() {
+    for run in row {
+      if not run.text.replace("░", "").is_blank() { samples[run.style] = run.text }
+    }
+  }
+}
+
+test "nothing is written in the color of its background, on any terminal that has colors" {
+  var samples = Map<Style, Text>()
+  note_styles(edit samples, App(1))
+  var app = play(1, :pandemonium, each_app => note_styles(edit samples, each_app))
+  for guest in Guest.all[..] + [Guest.ada] {
+    note_styles(edit samples, app)
+    if edit app.stage is :naming(answer) { answer.name(guest) }
+  }
+
+  app.submit()
+  for tick in 0..last_tick / 2 {
+    app.followed = Guest.all.get(tick % 7)
+    note_styles(edit samples, app)
+    app.tick()
+  }
+
+  for palette in palettes {
+    invisible = samples.filter_map((style, text) => {
+      shown = shown_with(palette, style)
+      if shown.color == shown.background { text } else { none }
+    })
+
+    expect invisible == []
+  }
+}
