@@ -36,7 +36,7 @@ pub fn put_cloud(edit frame: Frame, tile: Tile, guests: [Guest]) {
   put(edit frame, tile, if guests.size > 2 { "· " } else { "  " }, ink(muted, on: shade))
   if guests.size > 2 { return }
   for i, guest in guests {
-    style = ink(night.toward(color_of(guest), 60), on: shade)
+    style = ink(color_of(guest), on: shade)
     frame.put(column_of(tile) + i, row_of(tile), "{guest.initial}", style)
   }
 }
@@ -77,7 +77,7 @@ pub fn furnished(title: Str, light_on: fn(Tile) -> Light) -> Frame {
 }
 
 fn draw_chair(edit frame: Frame, chair: Chair, light: Light) {
-  color = if light.is_beam { wood } else { upholstery }
+  color = if light.is_beam { night } else { upholstery }
   put(edit frame, chair.tile, "[]", ink(color, on: light.floor, bold: true))
 }
 

@@ -14,11 +14,12 @@ pub fn rgb(code: u32) -> Rgb {
   Rgb { red: u8.wrap(code >> 16), green: u8.wrap(code >> 8), blue: u8.wrap(code) }
 }
 
+// These also round to six different colors on a terminal that has only 16.
 pub table color_of(guest: Guest) -> Rgb {
   :ada    => rgb(0xff6b6b)
   :basil  => rgb(0x6fdc6f)
-  :cora   => rgb(0x5fb0ff)
-  :dmitri => rgb(0xff9d3c)
+  :cora   => rgb(0x5fa8ff)
+  :dmitri => rgb(0xffa53c)
   :edith  => rgb(0xdb86ff)
   :felix  => rgb(0x4fe3d6)
 }
