@@ -1,5 +1,6 @@
 import ./app { App, Evening }
 import ./games { Drawing, caption_of, page_of, play, room_of }
+import ./party { planned }
 import ./room { Chair, Tile }
 import ./round { Round }
 import ./beam
@@ -101,4 +102,14 @@ test "the replay draws each guest, their own trail, the brooch and the beam as t
 
     app.tick()
   }
+}
+
+test "a thief who walks in step with another guest is still in the replay" {
+  var then = Round(planned(179, 6))
+  while then.tick < 30 * ticks_per_step { then.advance(:still) }
+  thief = then.truth().thief
+  tile = then.truth().place(thief)
+  expect then.truth().guests_at(tile).size == 2
+  drawn = Drawing(draw_room(Replay([Frozen.of(then)]), none))
+  expect drawn.picture(tile).contains(thief.title[..1])
 }
