@@ -77,4 +77,6 @@ pub fn Drawing.text(self, column: Int, row: Int, width: Int) -> Text {
 // The two characters that a room has for a tile.
 pub fn Drawing.picture(self, tile: Tile) -> Text { @text(2 * tile.x + 23, tile.y + 10, 2) }
 
-pub fn Drawing.cell(self, tile: Tile) -> Cell { @rows[tile.y + 10][2 * tile.x + 23] }
+pub fn Drawing.cells(self, tile: Tile) -> [Cell] { @rows[tile.y + 10][2 * tile.x + 23..][..2] }
+
+pub fn Drawing.cell(self, tile: Tile) -> Cell { @cells(tile)[0] }

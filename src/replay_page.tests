@@ -58,6 +58,23 @@ fn owner_of(drawn: Drawing, tile: Tile) -> Guest? {
   Guest.all.first_where(guest => cell.has_color(color_of(guest)) or cell.is_on(color_of(guest)))
 }
 
+// The guests whose initials are on this tile, each on their own color.
+fn initials_on(drawn: Drawing, tile: Tile) -> List<Guest> {
+  Guest.all.filter(guest => {
+    drawn.cells(tile).any(cell => cell.char == Char(guest.title[0]) and cell.is_on(color_of(guest)))
+  })
+}
+
+// Nobody goes missing in a huddle. If there isn't room for them all, it says so.
+fn expect_huddle(drawn: Drawing, tile: Tile, here: [Guest]) {
+  shown = initials_on(drawn, tile)
+  if here.size == 2 {
+    expect shown == here
+  } else {
+    expect shown is [guest] and here.has(guest) and drawn.picture(tile).ends_with("+")
+  }
+}
+
 // `lived` has the round at each tick up to the one that's drawn.
 fn expect_replayed(drawn: Drawing, lived: [Round], followed: Guest?) {
   then = lived[lived.size - 1]
@@ -72,10 +89,11 @@ fn expect_replayed(drawn: Drawing, lived: [Round], followed: Guest?) {
   for tile in room.floor {
     (picture, owner) = (drawn.picture(tile), owner_of(drawn, tile))
     here = truth.guests_at(tile)
-    if not here.is_empty() {
-      expect owner is some(guest)
-        and here.has(guest)
+    if here is [guest] {
+      expect owner == guest
         and picture == if guest == truth.thief { "{guest.title[..1]}◆" } else { guest.title[..2] }
+    } else if not here.is_empty() {
+      expect_huddle(drawn, tile, here)
       if followed is some(guest) and here.has(guest) { expect owner == guest }
     } else if Guest.all.any(guest => trails.has((guest, tile))) {
       expect picture == "••" and owner is some(guest) and trails.has((guest, tile))
