@@ -36,3 +36,5 @@
 - A guest can be named for only one chair, and an answer can't be submitted with a blank line.
 - `n` also gives up a case that's paused. Choosing another evening deals a new case.
 - The replay runs at twice the real speed.
+- It shows a huddle as two initials. One of three or more has a `+` after the initial of the guest
+  who's followed, or else the thief's, or else the first.

@@ -24,6 +24,19 @@ pub fn put_face(edit frame: Frame, tile: Tile, guest: Guest, has_brooch: Bool) {
   put(edit frame, tile, picture, ink(night, on: color_of(guest), bold: true))
 }
 
+// A tile has room for two initials. With more guests than that, it has the first one's and a plus.
+pub fn put_huddle(edit frame: Frame, tile: Tile, guests: [Guest]) {
+  for i, guest in guests.first_items(2) {
+    (mark, color) = if i == 1 and guests.size > 2 {
+      ("+", paper)
+    } else {
+      (guest.title[..1], color_of(guest))
+    }
+
+    frame.put(column_of(tile) + i, row_of(tile), mark, ink(night, on: color, bold: true))
+  }
+}
+
 // Shades a tile where these guests could be. One has their own color, and a mixture is gray.
 pub fn put_cloud(edit frame: Frame, tile: Tile, guests: [Guest]) {
   if guests.is_empty() { return }

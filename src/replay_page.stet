@@ -35,13 +35,20 @@ pub fn draw_room(replay: Replay, followed: Guest?) -> Frame {
     }
   }
 
-  // Where two guests share a tile, the one who's being followed goes on top.
-  truth = then.truth()
-  for guest in Guest.all.sorted_by(each => followed == each) {
-    floor_plan.put_face(edit frame, truth.place(guest), guest, has_brooch: guest == truth.thief)
-  }
-
+  draw_guests(edit frame, then.truth(), followed)
   frame
+}
+
+// In a huddle, the guest who's being followed comes first, or else the thief.
+fn draw_guests(edit frame: Frame, truth: Scene, followed: Guest?) {
+  for tile in Set.of(truth.places) {
+    here = truth.guests_at(tile).sorted_by(guest => (followed != guest, truth.thief != guest))
+    if here is [guest] {
+      floor_plan.put_face(edit frame, tile, guest, has_brooch: guest == truth.thief)
+    } else {
+      floor_plan.put_huddle(edit frame, tile, here)
+    }
+  }
 }
 
 pub fn draw_verdict(answer: Answer, truth: Scene) -> Frame {

@@ -1,9 +1,10 @@
 import ./app { App, Evening }
-import ./games { Drawing, caption_of, page_of, play, room_of }
+import ./games { Drawing, caption_of, groups, page_of, play, room_of }
 import ./party { planned }
 import ./room { Chair, Tile }
 import ./round { Round }
 import ./beam
+import ./scenes { moved, seated }
 
 // Gives these names for the taken chairs in turn and then for the brooch, and submits them.
 fn answered(take app: App, names: [Guest]) -> App {
@@ -130,4 +131,22 @@ test "a thief who walks in step with another guest is still in the replay" {
   expect then.truth().guests_at(tile).size == 2
   drawn = Drawing(draw_room(Replay([Frozen.of(then)]), none))
   expect drawn.picture(tile).contains(thief.title[..1])
+}
+
+test "a huddle of any size begins with the guest who's followed, or else with the thief" {
+  (group, followed) =
+    (each(groups().filter(guests => guests.size > 1)), each(none, some(Guest.edith)))
+  tile = Tile { x: 9, y: -8 }
+  var truth = Scene { ..seated(), thief: :cora }
+  for guest in group { truth = moved(truth, guest, tile) }
+
+  var frame = paint.blank(floor_plan.columns, floor_plan.rows)
+  draw_guests(edit frame, truth, followed)
+  drawn = Drawing(frame)
+  expect_huddle(drawn, tile, group)
+  if followed is some(guest) and group.has(guest) {
+    expect owner_of(drawn, tile) == guest
+  } else if group.has(:cora) {
+    expect owner_of(drawn, tile) == Guest.cora
+  }
 }
