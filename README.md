@@ -14,8 +14,8 @@ It needs a terminal of at least 80 by 24, and looks best with 256 colors or more
 - **Sweep.** Each guest's letter spreads over the floor, and over their map in the notebook, to
   wherever they could have walked. The beam wipes out the places where they aren't.
 - **Stop for the right faces.** A silhouette in a guest's color can only be that guest. One that's
-  marked `??` could be several, so rest the beam on it. That takes 0.8 seconds at first and 2 by the
-  end, as the battery fades, and all that time the other paths are mixing.
+  marked `??` could be several, so rest the beam on it. That takes 0.8 seconds at first and 1.7 by
+  the end, as the battery fades, and all that time the other paths are mixing.
 - **Watch the walkers.** Make out a face away from its chair, and you also see whether they hold the
   brooch, `◆`.
 

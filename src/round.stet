@@ -13,7 +13,7 @@ pub type Tick = Int where 0 <= it <= last_tick
 
 // The battery runs down, so faces take longer and longer, and can't all be left until the end.
 const first_brightness = 14
-const last_brightness = 5
+const last_brightness = 5  // It only falls this far on the tick when the power returns.
 
 // The beam turns by at most one heading in a tick.
 pub table Turn     | headings: Int {

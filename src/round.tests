@@ -47,12 +47,34 @@ test "someone who had only the looks and a watch would write the same notebook" 
   }
 }
 
-test "a face takes 0.8 seconds at first, and 2 seconds by the end" {
+test "the beam is brightest on the first tick, and dimmest as the power returns" {
   expect beam.full_exposure.ceil_div(brightness_at(0)) == 8
   expect beam.full_exposure.ceil_div(brightness_at(last_tick)) == 20
 }
 
-// The limits are README.md's 0.8 and 2 seconds, and the count is kept from the true places.
+// Plays a round from chair to chair, and lists how many ticks each face took, in order.
+fn face_times(seed: Int) -> List<Int> {
+  var round = begun(seed, 3), waits = [0; guests.guest_count], times = List<Int>()
+  for turn in turns_of([Swing { turn: :clockwise, ticks: 3 }, Swing { turn: :still, ticks: 20 }]) {
+    round.advance(turn)
+    for i, guest in Guest.all {
+      sight = round.look.sights.get(round.truth().place(guest))
+      if sight is some(:face(_, _)) and waits[i] > 0 { times.push(waits[i] + 1) }
+      waits[i] = if sight is some(:silhouette) { waits[i] + 1 } else { 0 }
+    }
+  }
+
+  times
+}
+
+test "in play, faces slow down steadily from 0.8 seconds to 1.7" {
+  rounds = List.filled_by(6, seed => face_times(seed))
+  expect rounds.all(times => times.is_sorted())
+  all_times = rounds.flat_map(times => times)
+  expect all_times.min() == 8 and all_times.max() == 17
+}
+
+// The limits are README.md's 0.8 and 1.7 seconds, and the count is kept from the true places.
 test "a face shows only after the beam has rested on it" (seed: u32, swings: [Swing]) {
   var round = begun(seed, 6), ticks_in_view = [0; guests.guest_count]
   for turn in turns_of(swings) {
@@ -63,7 +85,7 @@ test "a face shows only after the beam has rested on it" (seed: u32, swings: [Sw
       is_in_view = beam.cone(round.heading()).has(tile) and truth.guests_at(tile) == [guest]
       ticks_in_view[i] = if is_in_view { ticks_in_view[i] + 1 } else { 0 }
       if 1 <= ticks_in_view[i] < 8 { expect round.look.sights[tile] == :silhouette }
-      if ticks_in_view[i] >= 20 { expect round.look.sights[tile] is :face(_, _) }
+      if ticks_in_view[i] >= 17 { expect round.look.sights[tile] is :face(_, _) }
     }
   }
 }
