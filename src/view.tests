@@ -322,3 +322,15 @@ test "two evenings look the same until the beam tells them apart" (seed: u8, mov
     }
   }
 }
+
+test "pressing a chair's number twice doesn't reverse the next sweep" {
+  var player = Player(1)
+  for keys in ["8", "8"] {
+    player.press(keys)
+    player.wait(1s)
+  }
+
+  player.press(" ")
+  player.wait(200ms)
+  expect player.app.round.heading() == 19
+}
