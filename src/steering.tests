@@ -35,3 +35,19 @@ test "a sweep goes on until it's toggled or nudged" {
   steering.nudge(:clockwise)
   expect distance_turned(steering) == 1
 }
+
+test "a sweep goes the way that the beam last turned, wherever it's been aimed" (chairs: [Chair]) {
+  var steering = Steering(), heading: Heading = 0, last_turn = Turn.clockwise
+  for chair in chairs {
+    steering.aim(heading, chair)
+    for _ in 0..heading_count {
+      turn = steering.next_turn()
+      heading = beam.turned(heading, turn.headings)
+      if turn != :still { last_turn = turn }
+    }
+
+    var sweeping = copy steering
+    sweeping.toggle_sweep()
+    expect sweeping.next_turn() == last_turn
+  }
+}
