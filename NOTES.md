@@ -32,6 +32,7 @@
 - The caption leaves out any figures that don't fit on its line, and then ends with `…`.
 - Nothing casts a shadow, so the beam shows everyone in its cone.
 - The beam turns 15 degrees in a tenth of a second at most, even when it swings to a chair.
+- A sweep goes the way that the beam last turned, and clockwise at first.
 - The clock stops while the terminal is smaller than 80 by 24.
 - A guest can be named for only one chair, and an answer can't be submitted with a blank line.
 - `n` also gives up a case that's paused. Choosing another evening deals a new case.

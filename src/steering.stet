@@ -20,7 +20,9 @@ pub fn Steering.nudge(edit self, direction: Turn) {
 // Swings to a chair by the shorter way.
 pub fn Steering.aim(edit self, from: Heading, chair: Chair) {
   clockwise = (beam.heading_to(chair) - from).floor_mod(heading_count)
-  self = if clockwise <= heading_count / 2 {
+  self = if clockwise == 0 {
+    Steering { direction: @direction, motion: :turning(0) }
+  } else if clockwise <= heading_count / 2 {
     Steering { direction: :clockwise, motion: :turning(clockwise) }
   } else {
     Steering { direction: :counterclockwise, motion: :turning(heading_count - clockwise) }
