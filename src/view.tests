@@ -334,3 +334,10 @@ test "pressing a chair's number twice doesn't reverse the next sweep" {
   player.wait(200ms)
   expect player.app.round.heading() == 19
 }
+
+test "Backspace erases on a terminal that sends it as Ctrl-H" {
+  var player = Player(1)
+  player.wait_for_power()
+  player.press("abcdefa\x08")
+  expect player.screen().count("______") == 1
+}
