@@ -341,3 +341,26 @@ test "Backspace erases on a terminal that sends it as Ctrl-H" {
   player.press("abcdefa\x08")
   expect player.screen().count("______") == 1
 }
+
+test "a key that terminals send in two ways does the same in both" {
+  (is_naming, usual, other) = each(
+    (false, left, "\x1bOD"),
+    (false, right, "\x1bOC"),
+    (true, up, "\x1bOA"),
+    (true, "\x1b[B", "\x1bOB"),
+    (true, "\r", "\x1bOM"),
+    (true, backspace, "\x08"),
+  )
+
+  screens = ["", usual, other].map(keys => {
+    var player = Player(1)
+    if is_naming {
+      player.wait_for_power()
+      player.press("abcdefa")
+    }
+
+    player.frame_after(keys).text()
+  })
+
+  expect screens[1] != screens[0] and screens[2] == screens[1]
+}
