@@ -63,7 +63,7 @@ fn naming_keys(edit app: App) {
   if edit app.stage is :naming(answer) {
     if ui.is_pressed(:up) { answer.move_cursor(-1) }
     if ui.is_pressed(:down) { answer.move_cursor(1) }
-    if ui.is_pressed(:backspace) { answer.erase() }
+    if is_backspace_pressed() { answer.erase() }
     if pressed_chair() is some(chair) { answer.select(chair) }
     if pressed_guest() is some(guest) { answer.name(guest) }
   }
@@ -80,6 +80,11 @@ fn verdict_keys(edit app: App) {
 
   if pressed_guest() is some(guest) { app.toggle_following(guest) }
   if ui.is_pressed(:char('n')) { app.next_case() }
+}
+
+// Some terminals send Backspace as Ctrl-H.
+fn is_backspace_pressed() -> Bool {
+  ui.is_pressed(:backspace) or ui.is_pressed(:char('h'), mods: :ctrl)
 }
 
 fn pressed_chair() -> Chair? {
