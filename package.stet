@@ -10,3 +10,7 @@ limits src/main.stet
 
   // Nor can they call anything that's added to Round later, until it's listed here.
   only src/app, src/replay, src/replay_page may use src/round.stet except src/round.Round.heading, src/round.Round.battery, src/round.Round.time_left
+
+  // A replay has the truth too, so they can't make one of the film so far, or ask one for it.
+  only src/app may use src/replay.Replay.new
+  only src/screen, src/replay_page may use src/replay.Replay.round, src/replay.Replay.ending, src/replay.Replay.footprints
