@@ -36,7 +36,9 @@ For every seed, and however the beam is moved:
   that fits the looks and the guests' speed, and not just the true one. A tick's entry follows from
   the last one, the time and your own beam's look, and from nothing else.
 - **It keeps up.** With each step, a guest's possible places grow by exactly one step's walk. A look
-  never adds to them, and removes each place where it saw nobody, or someone else's face.
+  never adds to them, and removes each place where it saw nobody, or someone else's face. A face
+  leaves its guest on that tile alone. Empty hands clear a guest for good, and the brooch clears
+  all the others.
 - **The beam never lies.** What it reports is true, and is about the lit tiles only. It reports a
   face exactly when that has gathered enough light without a break, and the hands too if the guest
   is out of a chair. It turns by at most one heading in a tick.

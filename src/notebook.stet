@@ -73,18 +73,43 @@ pub fn Notebook.record(edit self, look: Look) {
     }
   }
 
+  // No face or pair of hands is wasted, and a guest who's been cleared stays cleared.
+  claim every tile, sight in look.sights { has_noted(self, tile, sight) }
+  claim (old @suspects).has_all(@suspects)
+
   for guest in Guest.all {
     @clouds[Int(guest)].retain(tile => not contradicts(look.sights.get(tile), guest))
   }
 
   // Placing one guest can place the next, so there's a pass for each of them.
-  for _ in 0..guest_count {
-    for tile, sight in look.sights { @deduce(tile, sight) }
+  for _ in 0..guest_count { @deduce_from(look) }
+}
+
+// A face leaves its guest nowhere else. Empty hands clear them, and the brooch clears the others.
+pub spec fn has_noted(notebook: Notebook, tile: Tile, sight: Sight) -> Bool {
+  if sight is :face(guest, hands) {
+    (every place in notebook.cloud(guest) { place == tile })
+      and (if hands == :empty { not notebook.suspects.has(guest) })
+      and (if hands == :brooch {
+        every suspect in notebook.suspects { suspect == guest }
+      })
   }
 }
 
 fn contradicts(sight: Sight?, guest: Guest) -> Bool {
   sight is some(:nobody) or (sight is some(:face(other, _)) and other != guest)
+}
+
+fn Notebook.deduce_from(edit self, look: Look) {
+  claim every scene: Scene {
+    if allows(old self, scene) and is_true_look(look, scene) { allows(self, scene) }
+  }
+
+  claim every guest: Guest { (old self).cloud(guest).has_all(@cloud(guest)) }
+  claim every tile, sight in look.sights { has_noted(self, tile, sight) }
+  claim (old @suspects).has_all(@suspects)
+
+  for tile, sight in look.sights { @deduce(tile, sight) }
 }
 
 fn Notebook.deduce(edit self, tile: Tile, sight: Sight) {
@@ -93,6 +118,7 @@ fn Notebook.deduce(edit self, tile: Tile, sight: Sight) {
   }
 
   claim every guest: Guest { (old self).cloud(guest).has_all(@cloud(guest)) }
+  claim has_noted(self, tile, sight) and (old @suspects).has_all(@suspects)
 
   for guest in Guest.all { @deduce_for(guest, tile, sight) }
   if sight is :face(guest, hands) {
@@ -110,6 +136,9 @@ fn Notebook.deduce_for(edit self, guest: Guest, tile: Tile, sight: Sight) {
   }
 
   claim every each: Guest { (old self).cloud(each).has_all(@cloud(each)) }
+  claim if sight is :face(seen, _) and seen == guest {
+    every place in @cloud(guest) { place == tile }
+  }
 
   if @must_be_at(guest, tile, sight) {
     @clouds[Int(guest)].retain(each => each == tile)

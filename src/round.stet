@@ -2,7 +2,7 @@
 import ./beam { Beam, Brightness, Heading, full_exposure, is_in_clear_view }
 import ./guests { Guest, Scene, has_shared_tile }
 import ./look { Look, Sight, is_true_look }
-import ./notebook { Notebook, allows }
+import ./notebook { Notebook, allows, has_noted }
 import ./party { Party, Step, last_step }
 import ./room { Chair, Tile, is_step }
 
@@ -135,6 +135,10 @@ pub fn Round.advance(edit self, turn: Turn) {
         and not (@look.sights.get(tile) is some(:face(other, _)) and other != guest)
     }
   }
+
+  // Each face and pair of hands goes in the notebook at once, and nobody becomes a suspect again.
+  claim every tile, sight in @look.sights { has_noted(@notebook, tile, sight) }
+  claim (old @notebook).suspects.has_all(@notebook.suspects)
 
   tick = @tick + 1
   scene = @party.scene(step_at(tick))
