@@ -10,6 +10,8 @@ const speed = 2
 
 pub type Replay { pub readonly film: Film, at: Size = 0, pub readonly is_playing: Bool = true }
   where at < film.size
+  // Watching the film never changes it.
+  claim every method { identical(@film, old @film) }
 
 pub fn Replay.new(take film: Film) -> Replay {
   require not film.is_empty()
@@ -20,7 +22,12 @@ pub fn Replay.new(take film: Film) -> Replay {
 // The round as it was at the moment that's being shown.
 pub fn Replay.round(self) -> read Round { @film[@at].value }
 
-pub fn Replay.ending(self) -> Scene { @film[@film.size - 1].truth() }
+pub fn Replay.ending(self) -> Scene {
+  // It's the film's last scene, wherever the replay has got to.
+  claim @film.last() is some(last) and result == last.truth()
+
+  @film[@film.size - 1].truth()
+}
 
 pub fn Replay.tick(edit self) {
   if @is_playing { @seek(speed) }

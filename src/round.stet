@@ -15,12 +15,14 @@ pub type Tick = Int where 0 <= it <= last_tick
 const first_brightness = 14
 const last_brightness = 5  // It only falls this far on the tick when the power returns.
 
-// The beam turns by at most one heading in a tick.
 pub table Turn     | headings: Int {
   counterclockwise | -1
   still            | 0
   clockwise        | 1
 }
+
+// The beam turns by at most one heading in a tick.
+claim every turn: Turn { turn.headings.abs() <= 1 }
 
 pub type Round {
   party: Frozen<Party>,
