@@ -4,7 +4,19 @@
 - **Is the gauge beside a silhouette part of what the beam shows?** Here it is. It follows a guest
   who steps within the beam, so when two silhouettes change places, a player who watches the gauges
   can tell them apart though the notebook can't. The alternative is to start a face again at each
-  step, but a step comes sooner than a face does, so no walker's hands would ever show.
+  step, but a step comes sooner than a face does, so no walker's hands would ever show. The gauges can
+  give such a hint in up to one case in ten, at Pandemonium.
+- **Should the notebook reason across chairs?** It takes one tile at a time, so "Could be" can still
+  offer a guest who's the only candidate for another chair. After careful play, that happens in one
+  case in six at Pandemonium. The alternative is to cross them out, which leaves the player less to do.
+- **Should `Backspace` take back the name that was just typed?** It erases the current line, and
+  naming a guest has already moved on to a blank one, so it does nothing until the player goes back.
+- **Should a seed give one case for each evening?** Each `←` or `→` at the briefing deals a new
+  one, so two players with the same seed get the same case only if they press the same arrows.
+- **Should `Q`, `P` and `N` work?** Capitals only name guests, so with Caps Lock on, the game seems
+  to take keys but won't pause or quit.
+- **Does it have to be fully playable with no colors?** Under `NO_COLOR`, a chair doesn't show that
+  it's in a cloud, and all footprints look alike. The notebook's page and the caption lose nothing.
 - **Does the notebook know where everyone began?** It may use only what the beam revealed, so a
   round opens with a roll call: before the clock starts, the beam shows the face in each chair.
 - **Why name the guests once the lights are on?** They hide behind their menus. The player sees

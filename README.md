@@ -51,13 +51,14 @@ For every seed, and however the beam is moved:
 - **Everyone ends in a chair.** When the power returns, each guest is in exactly one chair, and no
   two share one.
 - **Marking is fair.** The answer that's marked is the one that you submitted. A line is marked
-  right exactly when it's true of the final seating, and the score counts just those lines.
+  right exactly when it's true of the seating, and the score counts just those lines. That the
+  verdict's page marks against the final seating, and not an earlier one, is only tested.
 - **The replay's film is the round that you played.** Each tick adds a copy of the round to it, and
-  a guest's footprints are the places that the film has for that guest.
+  watching never changes it. A guest's footprints are the places that the film has for that guest.
 
 The build also refuses any code in the notebook, the keys or the screens before the verdict that
-asks the round for the guests' true places, or calls any of its methods but those for the heading,
-the battery and the time left.
+asks the round for the guests' true places, makes a replay of it, or calls any of its methods but
+those for the heading, the battery and the time left.
 
 The proofs stop at the values that the screens are given. They say that a screen can't depend on a
 secret, but not that it draws the right thing. They cover the calls that return, so they don't rule
@@ -67,7 +68,8 @@ out a crash or an endless loop.
 - **What the screens draw.** Tests read whole games back from the screen, cell by cell. They compare
   the floor, the caption, the maps, the notes and the "Could be" column with the notebook, and the
   figures, the `◆`, the verdict and the replay with the truth. Of all that, it's only proved that a
-  silhouette's `??` is given a tile where nobody could be.
+  silhouette's `??` is given a tile where nobody could be. With 16 colors or more, tests also check
+  that each guest has their own, and that no text is the color of its background.
 - **The keys and the timer,** including that they give nothing away. Two evenings that begin with
   the same seating are played with the same keys, and have to look the same until the beam tells
   them apart.
@@ -76,10 +78,10 @@ out a crash or an endless loop.
   than it does.
 - **The room's and the beam's shapes,** which the proofs take as given. Also how many seconds a
   step and a face take, and that careful play pays off and finds the thief.
-- **The guests' plans:** that the search for a route ends, that the thief gets up, and that nobody
-  sits on a lap partway through.
+- **The guests' plans:** that the search for a route ends, that everyone begins in a chair, that
+  the thief gets up, and that nobody sits on a lap partway through.
 - **The answer's form and the replay's controls:** that there's a line for each chair that's taken,
-  editing it, and which moment of the film is shown or marked against.
+  editing it, and which moment of the film is shown.
 
 Indexes and arithmetic that aren't proved are checked as the game runs.
 
