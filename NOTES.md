@@ -4,11 +4,11 @@
 - **Is the gauge beside a silhouette part of what the beam shows?** Here it is. It follows a guest
   who steps within the beam, so when two silhouettes change places, a player who watches the gauges
   can tell them apart though the notebook can't. The alternative is to start a face again at each
-  step, but a step comes sooner than a face does, so no walker's hands would ever show. The gauges can
-  give such a hint in up to one case in ten, at Pandemonium.
+  step, but a step comes sooner than a face does, so no walker's hands would ever show. The
+  gauges can give such a hint in up to one case in ten, at Pandemonium.
 - **Should the notebook reason across chairs?** It takes one tile at a time, so "Could be" can still
   offer a guest who's the only candidate for another chair. After careful play, that happens in one
-  case in six at Pandemonium. The alternative is to cross them out, which leaves the player less to do.
+  case in six at Pandemonium. The alternative is to cross them out for the player.
 - **Should `Backspace` take back the name that was just typed?** It erases the current line, and
   naming a guest has already moved on to a blank one, so it does nothing until the player goes back.
 - **Should a seed give one case for each evening?** Each `←` or `→` at the briefing deals a new
