@@ -19,6 +19,29 @@ test "q quits, and the terminal is put back" {
   expect Stdout.out.contains("Dining room")
 }
 
+fn with_seed_7() -> FakeEnv { FakeEnv { vars: Map(), arguments: ["--seed", "7"] } }
+
+test "Q quits at every stage, and on a terminal that's too small" with Env = with_seed_7() {
+  run_as_written()
+  set_time_limit(120s)
+  (size, keys, time, last_keys, shown) = each(
+    ((80, 24), " ", 2s, " ", "Your roll call"),
+    ((80, 24), "\r", 2s, " ", "Dining room"),
+    ((80, 24), "\r", 2s, "p", "Paused."),
+    ((80, 24), "\r", 56s, "a", "The power is back!"),
+    ((80, 24), "\r", 56s, "abcdefa\r", "of 6 seats right."),
+    ((60, 20), " ", 2s, " ", "at least 80 by 24"),
+  )
+
+  Terminal.columns = size.0
+  Terminal.rows = size.1
+  Stdin.after(1s, keys)
+  Stdin.after(time, last_keys)
+  Stdin.after(time + 1s, "Q")
+  Stdin.after(time + 2s, "\x03")  // If the Q does nothing, this ends the test with another code.
+  expect main() == 0 and Stdout.out.contains(shown)
+}
+
 test "Ctrl-C isn't a success" {
   run_as_written()
   Stdin.after(1s, "\x03")

@@ -364,3 +364,21 @@ test "a key that terminals send in two ways does the same in both" {
 
   expect screens[1] != screens[0] and screens[2] == screens[1]
 }
+
+test "with Caps Lock on, P pauses and goes on, and N gives a new case where n does" {
+  var player = Player(7)
+  first = player.app.round.truth()
+  player.press("P")
+  player.wait(2s)
+  expect player.app.round.tick == 0 and player.screen().contains("Paused")
+  player.press("PN")
+  player.wait(2s)
+  expect player.app.stage is :dark and player.app.round.tick == 20
+  player.press("PN")
+  second = player.app.round.truth()
+  expect player.app.stage is :briefing and second != first
+  player.press("\r")
+  player.wait_for_power()
+  player.press("ABCDEFA\rN")
+  expect player.app.stage is :briefing and player.app.round.truth() != second
+}
