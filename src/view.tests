@@ -382,3 +382,27 @@ test "with Caps Lock on, P pauses and goes on, and N gives a new case where n do
   player.press("ABCDEFA\rN")
   expect player.app.stage is :briefing and player.app.round.truth() != second
 }
+
+type Place = briefing | dark | paused | naming | replay | small_terminal
+
+fn player_at(place: Place) -> Player {
+  if place is :briefing { return at_briefing(7) }
+  var player = Player(7)
+  if place is :paused { player.press("p") }
+  if place is :naming | :replay { player.wait_for_power() }
+  if place is :replay { player.press("abcdefa\r") }
+  if place is :small_terminal { player.session.resize((60, 20)) }
+  _ = player.screen()
+  player
+}
+
+test "each capital does just what its small letter does, all through the game" {
+  player = player_at(each(Place.all))
+  differing = "abcdefghijklmnopqrstuvwxyz".char_list().filter(letter => {
+    var small = copy player, capital = copy player
+    small.frame_after("{letter}").runs() != capital.frame_after("{letter.upper_ascii()}").runs()
+      or small.session.has_quit() != capital.session.has_quit()
+  })
+
+  expect differing == []
+}
