@@ -13,8 +13,6 @@
   naming a guest has already moved on to a blank one, so it does nothing until the player goes back.
 - **Should a seed give one case for each evening?** Each `←` or `→` at the briefing deals a new
   one, so two players with the same seed get the same case only if they press the same arrows.
-- **Should `Q`, `P` and `N` work?** Capitals only name guests, so with Caps Lock on, the game seems
-  to take keys but won't pause or quit.
 - **Does it have to be fully playable with no colors?** Under `NO_COLOR`, a chair doesn't show that
   it's in a cloud, and all footprints look alike. The notebook's page and the caption lose nothing.
 - **Does the notebook know where everyone began?** It may use only what the beam revealed, so a

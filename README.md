@@ -26,7 +26,7 @@ It needs a terminal of at least 80 by 24, and looks best with 256 colors or more
 | Naming | `a` to `f` name a guest, `↑` `↓` or `1` to `8` choose a line, `Backspace` erases, and `Enter` submits |
 | The replay | `Space` pauses, `←` `→` step, `a` to `f` follow a guest, and `n` starts a new case |
 
-`q` quits at any time.
+`q` quits at any time. A capital does just what its small letter does.
 
 ## What's proved
 For every seed, and however the beam is moved:

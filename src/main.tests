@@ -2,6 +2,7 @@
 import sockets { FakeSignals }
 import system { FakeEnv, FakeLog, FakeStdin, FakeStdout }
 import unix { FakeTerminal }
+import extra/tui
 
 with Env = FakeEnv.new(),
   Log = FakeLog.new(),
@@ -21,12 +22,19 @@ test "q quits, and the terminal is put back" {
 
 fn with_seed_7() -> FakeEnv { FakeEnv { vars: Map(), arguments: ["--seed", "7"] } }
 
+// What the terminal showed just before it was put back.
+fn last_screen() -> Text {
+  var pane = tui.Pane.new(80, 24, 0)
+  _ = pane.push(Stdout.out.cut_bytes("\x1b[?1049l").0)
+  pane.frame(0).text()
+}
+
 test "Q quits at every stage, and on a terminal that's too small" with Env = with_seed_7() {
   run_as_written()
   set_time_limit(120s)
   (size, keys, time, last_keys, shown) = each(
     ((80, 24), " ", 2s, " ", "Your roll call"),
-    ((80, 24), "\r", 2s, " ", "Dining room"),
+    ((80, 24), "\r", 2s, " ", "Space stop"),
     ((80, 24), "\r", 2s, "p", "Paused."),
     ((80, 24), "\r", 56s, "a", "The power is back!"),
     ((80, 24), "\r", 56s, "abcdefa\r", "of 6 seats right."),
@@ -39,7 +47,7 @@ test "Q quits at every stage, and on a terminal that's too small" with Env = wit
   Stdin.after(time, last_keys)
   Stdin.after(time + 1s, "Q")
   Stdin.after(time + 2s, "\x03")  // If the Q does nothing, this ends the test with another code.
-  expect main() == 0 and Stdout.out.contains(shown)
+  expect main() == 0 and last_screen().contains(shown)
 }
 
 test "Ctrl-C isn't a success" {

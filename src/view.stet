@@ -10,7 +10,7 @@ import ./screen
 
 // This runs again after every key or timer, so the state only changes inside a handler.
 pub fn show(edit app: App) {
-  if ui.is_pressed(:char('q')) { ui.quit() }
+  if is_letter_pressed('q') { ui.quit() }
 
   ui.with_size((columns, rows) => {
     // The clock stops while the game doesn't fit, so that a resize costs the player nothing.
@@ -50,13 +50,13 @@ fn dark_keys(edit app: App) {
   if ui.is_pressed(:char(' ')) { app.steering.toggle_sweep() }
   if pressed_chair() is some(chair) { app.steering.aim(app.round.heading(), chair) }
   if pressed_guest() is some(guest) { app.toggle_following(guest) }
-  if ui.is_pressed(:char('p')) { app.stage = :paused }
+  if is_letter_pressed('p') { app.stage = :paused }
 }
 
 fn paused_keys(edit app: App) {
   if pressed_guest() is some(guest) { app.toggle_following(guest) }
-  if ui.is_pressed(:char('p')) { app.stage = :dark }
-  if ui.is_pressed(:char('n')) { app.next_case() }
+  if is_letter_pressed('p') { app.stage = :dark }
+  if is_letter_pressed('n') { app.next_case() }
 }
 
 fn naming_keys(edit app: App) {
@@ -79,7 +79,12 @@ fn verdict_keys(edit app: App) {
   }
 
   if pressed_guest() is some(guest) { app.toggle_following(guest) }
-  if ui.is_pressed(:char('n')) { app.next_case() }
+  if is_letter_pressed('n') { app.next_case() }
+}
+
+// The capital counts too, since Caps Lock may be on.
+fn is_letter_pressed(letter: Char) -> Bool {
+  ui.is_pressed(:char(letter)) or ui.is_pressed(:char(letter.upper_ascii()))
 }
 
 // Some terminals send Backspace as Ctrl-H.
@@ -91,9 +96,6 @@ fn pressed_chair() -> Chair? {
   Chair.all.first_where(chair => ui.is_pressed(:char(Char(u8('0' + chair.number)))))
 }
 
-// The names are shown with capitals, so those work too.
 fn pressed_guest() -> Guest? {
-  Guest.all.first_where(guest => {
-    ui.is_pressed(:char(guest.initial)) or ui.is_pressed(:char(Char(guest.title[0])))
-  })
+  Guest.all.first_where(guest => is_letter_pressed(guest.initial))
 }
