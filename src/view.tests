@@ -1,4 +1,5 @@
 // These play the game by its keys, in a Session, which runs the view with no terminal.
+import ./games { page_of }
 import ./guests { Scene }
 import ./party { Party, planned, twin_of }
 import ./replay { Replay }
@@ -405,4 +406,46 @@ test "each capital does just what its small letter does, all through the game" {
   })
 
   expect differing == []
+}
+
+// A player who's asked about chairs 1, 2, 3, 4, 6 and 8 and the brooch, and has pressed these keys.
+fn having_typed(keys: Str) -> Player {
+  var player = player_at(:naming)
+  player.press(keys)
+  player
+}
+
+// The first letter of what each line shows, with ▶ before the current one.
+fn Player.form(self) -> Text {
+  page = page_of(@app)
+  List
+    .filled_by(7, line => page.text(2, 7 + 2 * line, 1).trim() + page.text(22, 7 + 2 * line, 1))
+    .join("")
+}
+
+// Presses Backspace once for each of the forms.
+fn expect_backspaces(keys: Str, forms: [Str]) {
+  var player = having_typed(keys)
+  for form in forms {
+    player.press(backspace)
+    expect player.form() == form
+  }
+}
+
+test "Backspace takes back the names that were just typed, and then does nothing" {
+  expect_backspaces("abc", ["AB▶_____", "A▶______", "▶_______", "▶_______"])
+}
+
+test "Backspace goes by when a line was named, and not by where it is" {
+  expect having_typed("6d1a").form() == "A▶___D__"
+  expect_backspaces("6d1a", ["▶____D__", "____▶___"])
+}
+
+test "Backspace doesn't bring back a name that was moved" {
+  expect having_typed("aba").form() == "_BA▶____"
+  expect_backspaces("aba", ["_B▶_____", "_▶______"])
+}
+
+test "Backspace on a line that has a name erases just that one" {
+  expect_backspaces("abc1", ["▶_BC____", "_B▶_____"])
 }
