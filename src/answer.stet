@@ -31,7 +31,25 @@ pub fn Answer.select(edit self, chair: Chair) {
   if @lines.find_where(line => line.question == :who_sits_in(chair)) is some(at) { @cursor = at }
 }
 
-pub fn Answer.erase(edit self) { @lines[@cursor].name = none }
+pub fn Answer.erase(edit self) {
+  // It blanks the line where it ends up, and changes no other.
+  claim @lines.size == old @lines.size
+  claim every at, line in old @lines {
+    @lines[at] == if at == @cursor { Line { ..line, name: none } } else { line }
+  }
+
+  // That line had a name, if any did.
+  claim if (old @lines).any(line => line.name is not none) {
+    (old @lines)[@cursor].name is not none
+  } else {
+    identical(self, old self)
+  }
+
+  // It only moves from a blank line.
+  claim if (old @lines)[old @cursor].name is not none { @cursor == old @cursor }
+
+  @lines[@cursor].name = none
+}
 
 // Writes a name on the current line, and moves on to the next blank one. A guest has only one
 // chair, so naming them for this one takes them out of any other.
