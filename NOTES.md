@@ -9,8 +9,6 @@
 - **Should the notebook reason across chairs?** It takes one tile at a time, so "Could be" can still
   offer a guest who's the only candidate for another chair. After careful play, that happens in one
   case in six at Pandemonium. The alternative is to cross them out for the player.
-- **Should `Backspace` take back the name that was just typed?** It erases the current line, and
-  naming a guest has already moved on to a blank one, so it does nothing until the player goes back.
 - **Should a seed give one case for each evening?** Each `←` or `→` at the briefing deals a new
   one, so two players with the same seed get the same case only if they press the same arrows.
 - **Does it have to be fully playable with no colors?** Under `NO_COLOR`, a chair doesn't show that
@@ -31,6 +29,7 @@
 5. When the power returns, every guest is in exactly one chair, and no two share one.
 6. A right answer is marked right, and a wrong one wrong.
 7. The replay shows what really happened.
+8. `Backspace` erases one name at most, and never writes one.
 
 ## Other rules that a player would notice
 - Guests all take their steps on the same beat, one tile up, down, left or right every 0.6 seconds.
@@ -45,6 +44,10 @@
 - A sweep goes the way that the beam last turned, and clockwise at first.
 - The clock stops while the terminal is smaller than 80 by 24.
 - A guest can be named for only one chair, and an answer can't be submitted with a blank line.
+- `Backspace` erases the current line's name, and stays there. On a blank line, it moves to the line
+  that was named most recently, of those that still have a name, and erases that. The brooch's line
+  counts like any other, and writing over a name names that line anew. If every line is blank, it
+  does nothing.
 - `n` also gives up a case that's paused. Choosing another evening deals a new case.
 - The replay runs at twice the real speed.
 - It shows a huddle as two initials. One of three or more has a `+` after the initial of the guest

@@ -23,7 +23,7 @@ It needs a terminal of at least 80 by 24, and looks best with 256 colors or more
 |-|-|
 | Before | `←` `→` choose how many guests walk at once, and `Enter` begins |
 | In the dark | `←` `→` turn, `1` to `8` swing to a chair, `Space` starts or stops a sweep, `a` to `f` show one guest's places alone, and `p` pauses |
-| Naming | `a` to `f` name a guest, `↑` `↓` or `1` to `8` choose a line, `Backspace` erases, and `Enter` submits |
+| Naming | `a` to `f` name a guest, `↑` `↓` or `1` to `8` choose a line, `Backspace` erases the line's name, or the latest one if the line is blank, and `Enter` submits |
 | The replay | `Space` pauses, `←` `→` step, `a` to `f` follow a guest, and `n` starts a new case |
 
 `q` quits at any time. A capital does just what its small letter does.
@@ -50,6 +50,9 @@ For every seed, and however the beam is moved:
   brooch never changes hands.
 - **Everyone ends in a chair.** When the power returns, each guest is in exactly one chair, and no
   two share one.
+- **Erasing takes one name, and writes none.** It takes the current line's if that has one, and
+  otherwise moves to a line that has. If every line is blank, it changes nothing. That it picks the
+  most recent name is only tested.
 - **Marking is fair.** The answer that's marked is the one that you submitted. A line is marked
   right exactly when it's true of the seating, and the score counts just those lines. That the
   verdict's page marks against the final seating, and not an earlier one, is only tested.
@@ -81,7 +84,7 @@ out a crash or an endless loop.
 - **The guests' plans:** that the search for a route ends, that everyone begins in a chair, that
   the thief gets up, and that nobody sits on a lap partway through.
 - **The answer's form and the replay's controls:** that there's a line for each chair that's taken,
-  editing it, and which moment of the film is shown.
+  writing names and choosing lines, and which moment of the film is shown.
 
 Indexes and arithmetic that aren't proved are checked as the game runs.
 

@@ -6,8 +6,15 @@ pub type Question = who_sits_in(Chair) | who_has_the_brooch
 pub data Line { question: Question, name: Guest? = none }
 
 // There's a line for each chair that's taken, and a last one for the brooch.
-pub type Answer { pub readonly lines: List<Line>, pub readonly cursor: Size = 0 }
+pub type Answer {
+  pub readonly lines: List<Line>,
+  pub readonly cursor: Size = 0,
+  // Each line that has ever been named, with the most recent last. Some may be blank again.
+  naming_order: List<Size> = [],
+}
   claim @cursor < @lines.size
+  claim every at in @naming_order { at < @lines.size }
+  claim every at, line in @lines { line.name is none or @naming_order.has(at) }
 
 pub fn Answer.new(truth: Scene) -> Answer {
   // Which chairs are taken is all that it gives away.
@@ -31,6 +38,7 @@ pub fn Answer.select(edit self, chair: Chair) {
   if @lines.find_where(line => line.question == :who_sits_in(chair)) is some(at) { @cursor = at }
 }
 
+// Erases the current line. If that's blank, it first goes back to the newest name that's left.
 pub fn Answer.erase(edit self) {
   // It blanks the line where it ends up, and changes no other.
   claim @lines.size == old @lines.size
@@ -48,6 +56,10 @@ pub fn Answer.erase(edit self) {
   // It only moves from a blank line.
   claim if (old @lines)[old @cursor].name is not none { @cursor == old @cursor }
 
+  if @lines[@cursor].name is none {
+    @cursor = @naming_order.last_where(at => @lines[at].name is not none) else return
+  }
+
   @lines[@cursor].name = none
 }
 
@@ -61,6 +73,8 @@ pub fn Answer.name(edit self, guest: Guest) {
   }
 
   @lines[@cursor].name = guest
+  @naming_order.retain(at => at != @cursor)
+  @naming_order.push(@cursor)
   for _ in 0..@lines.size {
     @move_cursor(1)
     if @lines[@cursor].name is none { return }
