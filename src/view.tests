@@ -449,3 +449,44 @@ test "Backspace doesn't bring back a name that was moved" {
 test "Backspace on a line that has a name erases just that one" {
   expect_backspaces("abc1", ["▶_BC____", "_B▶_____"])
 }
+
+// The roll call's letter for each chair in turn, with [ for an empty one.
+fn Player.roll_call(edit self) -> Text {
+  drawn = @screen()
+  Chair.all.map(chair => "{letter_on(drawn, chair.tile)}").join("")
+}
+
+// Plays from the briefing to the replay, and returns what that shows at each tick.
+fn Player.play_to_replay(edit self) -> List<Scene> {
+  @press("\r")
+  @wait_for_power()
+  @press("abcdefa\r")
+  @replay().film.map(each => each.truth())
+}
+
+fn having_chosen(arrows: Str) -> Player {
+  var player = at_briefing(7)
+  player.press(arrows)
+  player
+}
+
+test "looking through the evenings doesn't lose Dinner party's case" {
+  var player = having_chosen(each("", right + left, right.repeat(3))), direct = at_briefing(7)
+  expect player.roll_call() == "DFE[C[BA"
+  expect player.play_to_replay() == direct.play_to_replay()
+}
+
+test "Pandemonium has the same case from either side" {
+  var one = having_chosen(right), other = having_chosen(left + left)
+  expect one.play_to_replay() == other.play_to_replay()
+}
+
+test "a new case is the same, however and wherever the one before was played" {
+  var one = at_briefing(7), other = having_chosen(left), first = having_chosen(right)
+  one.press("\rpn" + right)
+  _ = other.play_to_replay()
+  other.press("n" + left)
+  expect one.screen().contains("▶ Pandemonium") and other.screen().contains("▶ Pandemonium")
+  second = one.play_to_replay()
+  expect second == other.play_to_replay() and second != first.play_to_replay()
+}
