@@ -81,3 +81,20 @@ test "a whole case is played, with the power back after 54 seconds" {
 test "a seed has to be a number" with Env = FakeEnv { vars: Map(), arguments: ["--seed", "x"] } {
   expect main() == 2
 }
+
+fn first_screen() -> Text {
+  Stdout.out.clear()
+  Stdin.after(1s, "q")
+  expect main() == 0
+  last_screen()
+}
+
+test "two runs with one seed begin alike" with Env = with_seed_7() {
+  run_as_written()
+  expect first_screen() == first_screen()
+}
+
+test "with no seed, each run draws its own" {
+  run_as_written()
+  expect first_screen() != first_screen()
+}

@@ -6,6 +6,11 @@ fn begun(seed: Int, walkers: Walkers) -> Round {
   Round(Party(edit rng, walkers))
 }
 
+// The whole case: the thief, and where everyone is at each step.
+pub fn story_of(round: Round) -> List<Scene> {
+  List.filled_by(last_step + 1, step => round.party.scene(step))
+}
+
 // The player keeps up one turn for a number of ticks.
 data Swing { turn: Turn, ticks: SwingTicks }
 type SwingTicks = Int where 1 <= it <= 30

@@ -4,6 +4,7 @@ import ./guests { Scene }
 import ./party { Party, planned, twin_of }
 import ./replay { Replay }
 import ./room { Tile }
+import ./round { story_of }
 
 const left = "\x1b[D"
 const right = "\x1b[C"
@@ -489,4 +490,70 @@ test "a new case is the same, however and wherever the one before was played" {
   expect one.screen().contains("▶ Pandemonium") and other.screen().contains("▶ Pandemonium")
   second = one.play_to_replay()
   expect second == other.play_to_replay() and second != first.play_to_replay()
+}
+
+// What a player can do between one briefing and the next.
+type Errand = go_left | go_right | idle | give_up(Move) | finish(Move)
+type Errands = List<Errand> where it.size <= 8
+
+fn Player.begin_with(edit self, move: Move) {
+  @press("\r" + keys_in_the_dark[move.key])
+  for _ in 0..move.ticks { @app.tick() }
+  if @app.stage is :paused { @press("p") }
+}
+
+fn Player.run(edit self, errand: Errand) {
+  match errand {
+    :go_left => @press(left)
+    :go_right => @press(right)
+    :idle => _ = @frame_after("n")  // At the briefing, n doesn't ask for a new case.
+    :give_up(move) => {
+      @begin_with(move)
+      @press("pn")
+    }
+    :finish(move) => {
+      @begin_with(move)
+      @wait_for_power()
+      @press("abcdefa\rn")
+    }
+  }
+}
+
+// Gives up each case at once, and then takes the shortest way to the evening.
+fn story_by_shortcut(seed: Int, new_cases: Int, steps_right: Int) -> List<Scene> {
+  var player = at_briefing(seed)
+  player.press("\rpn".repeat(new_cases) + ["", right, left][steps_right.floor_mod(3)])
+  story_of(player.app.round)
+}
+
+test "every route to an evening and a number of new cases has one case" (
+  seed: Int,
+  route: Errands,
+) {
+  set_time_limit(120s)
+  var player = at_briefing(seed), new_cases = 0, steps_right = 0
+  for errand in route {
+    player.run(errand)
+    if errand is :go_left { steps_right -= 1 }
+    if errand is :go_right { steps_right += 1 }
+    if errand is :give_up(_) | :finish(_) { new_cases += 1 }
+    expect story_of(player.app.round) == story_by_shortcut(seed, new_cases, steps_right)
+  }
+}
+
+test "no case comes up again for another seed, evening or number of new cases" {
+  var stories = List<List<Scene>>()
+  for seed in -1..=1 {
+    for new_cases in 0..4 {
+      for steps_right in 0..3 {
+        stories.push_unique(story_by_shortcut(seed, new_cases, steps_right))
+      }
+    }
+  }
+
+  expect stories.size == 3 * 4 * 3
+}
+
+test "the first Dinner party is planned from the seed itself" (seed: Int) {
+  expect story_of(App(seed).round) == story_of(round.Round(planned(seed, 3)))
 }
