@@ -9,8 +9,6 @@
 - **Should the notebook reason across chairs?** It takes one tile at a time, so "Could be" can still
   offer a guest who's the only candidate for another chair. After careful play, that happens in one
   case in six at Pandemonium. The alternative is to cross them out for the player.
-- **Should a seed give one case for each evening?** Each `←` or `→` at the briefing deals a new
-  one, so two players with the same seed get the same case only if they press the same arrows.
 - **Does it have to be fully playable with no colors?** Under `NO_COLOR`, a chair doesn't show that
   it's in a cloud, and all footprints look alike. The notebook's page and the caption lose nothing.
 - **Does the notebook know where everyone began?** It may use only what the beam revealed, so a
@@ -30,6 +28,7 @@
 6. A right answer is marked right, and a wrong one wrong.
 7. The replay shows what really happened.
 8. `Backspace` erases one name at most, and never writes one.
+9. The same seed, evening and number of new cases always give the same case.
 
 ## Other rules that a player would notice
 - Guests all take their steps on the same beat, one tile up, down, left or right every 0.6 seconds.
@@ -48,7 +47,8 @@
   that was named most recently, of those that still have a name, and erases that. The brooch's line
   counts like any other, and writing over a name names that line anew. If every line is blank, it
   does nothing.
-- `n` also gives up a case that's paused. Choosing another evening deals a new case.
+- `n` also gives up a case that's paused. It keeps the evening, and deals every evening a fresh case.
+- Each evening has its own case, which is still there after a look through the others.
 - The replay runs at twice the real speed.
 - It shows a huddle as two initials. One of three or more has a `+` after the initial of the guest
   who's followed, or else the thief's, or else the first.

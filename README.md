@@ -8,6 +8,9 @@ really happened.
     stet build
     tmp/main             # or tmp/main --seed 7, to get the same cases each time
 
+A case depends only on the seed, the evening and how many times you've asked for a new case with
+`n`, so friends who share a seed can compare their play. With no seed, each run draws its own.
+
 It needs a terminal of at least 80 by 24, and looks best with 256 colors or more.
 
 ## How to play
@@ -50,6 +53,10 @@ For every seed, and however the beam is moved:
   brooch never changes hands.
 - **Everyone ends in a chair.** When the power returns, each guest is in exactly one chair, and no
   two share one.
+- **A seed's cases are fixed.** The seating, the thief and every walk follow from the seed, the
+  evening and the number of new cases. Asking for a new case adds one to that number and keeps the
+  evening. Choosing an evening and playing change neither the number nor the seed. That the keys ask
+  for just these things, and that the cases differ from each other, is only tested.
 - **Erasing takes one name, and writes none.** It takes the current line's if that has one, and
   otherwise moves to a line that has. If every line is blank, it changes nothing. That it picks the
   most recent name is only tested.
@@ -61,7 +68,7 @@ For every seed, and however the beam is moved:
 
 The build also refuses any code in the notebook, the keys or the screens before the verdict that
 asks the round for the guests' true places, makes a replay of it, or calls any of its methods but
-those for the heading, the battery and the time left.
+those for the heading, the battery and the time left. Nor can they read the seed.
 
 The proofs stop at the values that the screens are given. They say that a screen can't depend on a
 secret, but not that it draws the right thing. They cover the calls that return, so they don't rule

@@ -1,6 +1,6 @@
 // The state of a sitting at the game, and what the player can do to it. Nothing here knows about
 // the screen or the clock.
-import random { Rng }
+import random
 import ./answer { Answer }
 import ./guests { Guest }
 import ./party { Party, Walkers }
@@ -17,29 +17,50 @@ pub table Evening | title: Str     | max_walkers: Walkers {
 
 pub type Stage = briefing | dark | paused | naming(Answer) | verdict(Answer, Replay)
 
-pub data App {
-  rng: Rng,
-  evening: Evening,
-  round: Round,
-  stage: Stage = :briefing,
+pub type App {
+  // The seed stays private, since the whole case follows from it.
+  seed: Int,
+  // How many times the player has asked for a new case.
+  new_cases: Int,
+  pub readonly evening: Evening,
+  pub readonly round: Round,
+  pub stage: Stage = :briefing,
   // The round as it stood at each tick so far.
-  film: Film = [],
-  steering: Steering = Steering(),
+  pub film: Film = [],
+  pub steering: Steering = Steering(),
   // The guest whose cloud the player has picked out from the others.
-  followed: Guest? = none,
+  pub followed: Guest? = none,
+}
+  // The case depends on these three, and on nothing else that the player has done.
+  claim round.is_played_at(@round, deal(@seed, @evening, @new_cases))
+  claim every method { @seed == old @seed }
+  claim every method except [next_case] { @new_cases == old @new_cases }
+
+pub fn App.new(seed: Int) -> App {
+  claim result.seed == seed and result.new_cases == 0
+
+  briefed(seed, :dinner_party, 0)
 }
 
-pub fn App.new(seed: Int) -> App { briefed(random.new(seed), :dinner_party) }
-
-fn briefed(take rng: Rng, evening: Evening) -> App {
-  round = Round(Party(edit rng, evening.max_walkers))
-  App { rng, evening, round }
+fn briefed(seed: Int, evening: Evening, new_cases: Int) -> App {
+  App { seed, new_cases, evening, round: Round(deal(seed, evening, new_cases)) }
 }
 
-pub fn App.next_case(edit self) { self = briefed(@rng, @evening) }
+// Each case has its own stream of the seed's numbers. The first Dinner party's is stream 0.
+fn deal(seed: Int, evening: Evening, new_cases: Int) -> Party {
+  index = new_cases * Evening.all.size + Int(evening) - Int(Evening.dinner_party)
+  var rng = random.stream(seed, index)
+  Party(edit rng, evening.max_walkers)
+}
+
+pub fn App.next_case(edit self) {
+  claim @new_cases == old @new_cases + 1 and @evening == old @evening
+
+  self = briefed(@seed, @evening, @new_cases + 1)
+}
 
 pub fn App.change_evening(edit self, by: Int) {
-  self = briefed(@rng, Evening.all[(Int(@evening) + by).floor_mod(Evening.all.size)])
+  self = briefed(@seed, Evening.all[(Int(@evening) + by).floor_mod(Evening.all.size)], @new_cases)
 }
 
 pub fn App.start(edit self) {
@@ -100,8 +121,13 @@ pub fn App.toggle_following(edit self, guest: Guest) {
 
 // Whether two games differ only in what the player hasn't been shown.
 pub spec fn differ_only_in_secret(one: App, other: App) -> Bool {
-  round.seem_alike(one.round, other.round)
-    and identical(other, App { ..one, rng: other.rng, round: other.round, film: other.film })
+  round.seem_alike(one.round, other.round) and identical(other, App {
+    ..one,
+    seed: other.seed,
+    new_cases: other.new_cases,
+    round: other.round,
+    film: other.film,
+  })
 }
 
 // Two games stay alike for as long as the beam shows the same, and the same chairs end up taken.

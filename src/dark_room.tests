@@ -1,6 +1,8 @@
-import ./app { App, Evening }
+import random
+import ./app { App, Evening, hosting }
 import ./games { Drawing, caption_of, groups, play, room_of, shown_with }
 import ./notebook { notebook_with }
+import ./party { Party }
 import ./room { Chair }
 
 const bare_floor = Tile { x: 9, y: -8 }
@@ -160,8 +162,10 @@ test "the caption describes each figure in the beam" {
 }
 
 test "a caption that's too long for the screen leaves out whole figures, and says so" {
-  var app = App(42)
-  app.change_evening(1)
+  // The second party that's planned from these numbers crowds the beam.
+  var rng = random.new(42)
+  _ = Party(edit rng, 3)
+  var app = hosting(Party(edit rng, 6))
   app.start()
   for _ in 0..2 { app.steering.nudge(:clockwise) }
   while app.round.tick < 231 {

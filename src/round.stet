@@ -202,6 +202,8 @@ pub fn Round.heading(self) -> Heading { @beam.heading }
 // Where everyone really is, which the player mustn't be shown until they've answered.
 pub fn Round.truth(self) -> Scene { @party.scene(step_at(@tick)) }
 
+pub spec fn is_played_at(round: Round, party: Party) -> Bool { identical(round.party.value, party) }
+
 // A round ends on the step at which everyone is proved to be in a chair of their own.
 pub proof fn ends_on_the_last_step(round: Round) {
   claim if round.is_over() { round.truth() == round.party.scene(last_step) }

@@ -1,4 +1,5 @@
 // These play the game by its keys, in a Session, which runs the view with no terminal.
+import ./app { hosting }
 import ./games { page_of }
 import ./guests { Scene }
 import ./party { Party, planned, twin_of }
@@ -251,7 +252,7 @@ test "no keys break the game, at any stage" (seed: u8, choices: List<u8>) {
 // A player at the briefing for this party.
 fn invited_to(party: Party) -> Player {
   var player = at_briefing(0)
-  player.app.round = round.Round(party)
+  player.app = hosting(party)
   player
 }
 
