@@ -1,22 +1,7 @@
 # Notes
 
 ## Open questions about the spec
-- **Is the gauge beside a silhouette part of what the beam shows?** Here it is. It follows a guest
-  who steps within the beam, so when two silhouettes change places, a player who watches the gauges
-  can tell them apart though the notebook can't. The alternative is to start a face again at each
-  step, but a step comes sooner than a face does, so no walker's hands would ever show. The
-  gauges can give such a hint in up to one case in ten, at Pandemonium.
-- **Should the notebook reason across chairs?** It takes one tile at a time, so "Could be" can still
-  offer a guest who's the only candidate for another chair. After careful play, that happens in one
-  case in six at Pandemonium. The alternative is to cross them out for the player.
-- **Does it have to be fully playable with no colors?** Under `NO_COLOR`, a chair doesn't show that
-  it's in a cloud, and all footprints look alike. The notebook's page and the caption lose nothing.
-- **Does the notebook know where everyone began?** It may use only what the beam revealed, so a
-  round opens with a roll call: before the clock starts, the beam shows the face in each chair.
-- **Why name the guests once the lights are on?** They hide behind their menus. The player sees
-  which chairs are taken, and the notebook isn't told even that.
-- **What does the brooch do?** The spec only says that one guest carries it. Here it shows when the
-  thief's face is made out while they're away from a chair, and the player also names the thief.
+None.
 
 ## Rules that must always hold
 1. The notebook never rules out the place where a guest really is, and never clears the real thief.
@@ -31,6 +16,16 @@
 9. The same seed, evening and number of new cases always give the same case.
 
 ## Other rules that a player would notice
+- A round opens with a roll call. Before the clock starts, the beam shows the face in each chair.
+- When the power returns, the guests hide behind their menus. The player sees which chairs are
+  taken, and the notebook isn't told even that.
+- The brooch shows when the thief's face is made out while they're away from a chair, and the player
+  also names the thief.
+- The gauge beside a silhouette is part of what the beam shows. It follows a guest who steps within
+  the beam, as someone watching would, so it can tell two silhouettes apart when the notebook can't.
+- The notebook doesn't reason across chairs, so "Could be" can offer a guest who's the only
+  candidate for another chair. That last deduction is the player's.
+- With no colors, a chair needn't show a cloud, and footprints may look alike.
 - Guests all take their steps on the same beat, one tile up, down, left or right every 0.6 seconds.
 - The notebook doesn't know the guests' habits: that they avoid other chairs, or must end in one.
 - Guests take turns to get up. They may detour, lurk, or go back to the chair that they left.

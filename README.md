@@ -11,7 +11,9 @@ really happened.
 A case depends only on the seed, the evening and how many times you've asked for a new case with
 `n`, so friends who share a seed can compare their play. With no seed, each run draws its own.
 
-It needs a terminal of at least 80 by 24, and looks best with 256 colors or more.
+It needs a terminal of at least 80 by 24, and looks best with 256 colors or more. With no colors,
+as under `NO_COLOR`, a chair doesn't show that a guest could be in it, and all footprints in the
+replay look alike.
 
 ## How to play
 - **Sweep.** Each guest's letter spreads over the floor, and over their map in the notebook, to
