@@ -14,6 +14,10 @@ None.
 7. The replay shows what really happened.
 8. `Backspace` erases one name at most, and never writes one.
 9. The same seed, evening and number of new cases always give the same case.
+10. A check goes only by the player's keys, the notebook and what the beam has shown. It never gives
+    away anything unseen.
+11. Once the beam shows the marked figure, it keeps them lit until the check ends, and never loses
+    them, so long as nobody else comes within two tiles.
 
 ## Other rules that a player would notice
 - A round opens with a roll call. Before the clock starts, the beam shows the face in each chair.
@@ -35,8 +39,28 @@ None.
 - The caption leaves out any figures that don't fit on its line, and then ends with `…`.
 - Nothing casts a shadow, so the beam shows everyone in its cone.
 - The beam turns 15 degrees in a tenth of a second at most, even when it swings to a chair.
-- A sweep goes the way that the beam last turned, and clockwise at first.
-- The clock stops while the terminal is smaller than 80 by 24.
+- A sweep goes the way that the beam last turned, and clockwise at first. A check's turns don't
+  count.
+- The clock stops while the terminal is smaller than 80 by 24. Checks, doubts and results go by that
+  clock, so they freeze then, and in a pause.
+- A doubt is a lit tile that shows a huddle, a silhouette that could be several guests, or a
+  silhouette out of a chair who could have the brooch while several guests could. It's remembered
+  for 1.0 seconds after it was last shown, inclusive, or until its tile is lit and shows no doubt.
+- `Tab` marks the doubt that was shown most recently. If a guest is being followed, it has to be one
+  that could be that guest when it was last shown. With none, the beam goes on as it was.
+- A check turns the beam by the shorter way to the direction that's nearest the mark. After each
+  tenth of a second, if the marked tile is lit and empty, the mark moves to the nearest figure in
+  the beam, two tiles away at most, counting across plus down. With no such figure, the check is
+  lost once the beam has reached its direction. It ends with a guest as soon as the mark is on a lit
+  figure that's no doubt.
+- Among doubts or figures that tie, the mark goes to the topmost, and then the leftmost.
+- After a check, a beam that was sweeping sweeps on. Any other stays still, and drops its unfinished
+  turn or swing.
+- During a check, `Tab` ends it, `Space` ends it and holds the beam still, and `←`, `→` and `1` to
+  `8` end it and do their usual jobs. Following a guest leaves it running.
+- A check's result, or `nothing to check`, is in the room's title for two seconds, or until the next
+  `Tab`. A check that's ended by a key or by the power's return has no result.
+- `Tab` works only in the dark, and not in a pause. The replay has no marks or results.
 - A guest can be named for only one chair, and an answer can't be submitted with a blank line.
 - `Backspace` erases the current line's name, and stays there. On a blank line, it moves to the line
   that was named most recently, of those that still have a name, and erases that. The brooch's line
