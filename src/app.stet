@@ -2,6 +2,7 @@
 // the screen or the clock.
 import random
 import ./answer { Answer }
+import ./doubts { Doubts }
 import ./guests { Guest }
 import ./party { Party, Walkers }
 import ./replay { Film, Replay }
@@ -30,6 +31,7 @@ pub type App {
   pub steering: Steering = Steering(),
   // The guest whose cloud the player has picked out from the others.
   pub followed: Guest? = none,
+  doubts: Doubts = Doubts(),
 }
   // The case depends on these three, and on nothing else that the player has done.
   claim round.is_played_at(@round, deal(@seed, @evening, @new_cases))
@@ -92,6 +94,7 @@ pub fn App.tick(edit self) {
     :dark => {
       @round.advance(@steering.next_turn())
       @film.push(Frozen.of(@round))
+      @doubts.record(@round.look, @round.notebook, @round.tick)
       if @round.is_over() { @stage = :naming(Answer(@round.truth())) }
     }
     :verdict(_, replay) => replay.tick()
