@@ -92,7 +92,7 @@ pub fn App.tick(edit self) {
   match edit @stage {
     :briefing | :paused | :naming(_) => {}
     :dark => {
-      @round.advance(@steering.next_turn())
+      @round.advance(@steering.next_turn(@round.heading()))
       @film.push(Frozen.of(@round))
       @doubts.record(@round.look, @round.notebook, @round.tick)
       if @round.is_over() { @stage = :naming(Answer(@round.truth())) }

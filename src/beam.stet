@@ -33,6 +33,11 @@ pub fn cone(heading: Heading) -> read Set<Tile> { cones[heading] }
 
 pub fn heading_to(chair: Chair) -> Heading { Int(chair) * heading_count / Chair.all.size }
 
+pub fn nearest_heading(tile: Tile) -> Heading {
+  headings = F64(tile.x).atan2(F64(-tile.y)) / tau * F64(heading_count)
+  turned(0, headings.round().to_int() else panic("an angle is half a turn at most"))
+}
+
 pub fn turned(heading: Heading, clockwise: Int) -> Heading {
   (heading + clockwise).floor_mod(heading_count)
 }

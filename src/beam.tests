@@ -49,6 +49,17 @@ test "no face can be made out in a crowd" {
   expect held_on(scene, 50).exposures.all(exposure => exposure == 0)
 }
 
+test "a tile's nearest heading points at it more closely than any other" {
+  for tile in room.floor {
+    reaches = List.filled_by(heading_count, heading => {
+      angle = F64(15 * heading).to_radians()
+      F64(tile.x) * angle.sin() - F64(tile.y) * angle.cos()
+    })
+
+    expect reaches.count(reach => reach > reaches[nearest_heading(tile)] - 0.0001) == 1
+  }
+}
+
 test "turning wraps around" { expect turned(0, -1) == 23 and turned(23, 1) == 0 }
 
 test "a silhouette's exposure goes with it when it steps" {

@@ -63,7 +63,7 @@ fn dark_parts(app: App) -> Parts {
     keys: help([
       ("←→", "turn"),
       ("1-8", "aim"),
-      ("Space", if app.steering.is_sweeping() { "stop " } else { "sweep" }),
+      ("Space", if app.steering.can_stop() { "stop " } else { "sweep" }),
       ("a-f", "follow a guest"),
       ("p", "pause"),
     ]),

@@ -1,14 +1,16 @@
 // Turns key presses into the beam's turn for each tick. A terminal doesn't say when a key is let
-// go, so the beam either has a few headings still to turn, or sweeps until it's stopped.
+// go, so the beam has a few headings still to turn, sweeps until it's stopped, or checks a mark.
 import ./beam { Heading, heading_count }
-import ./room { Chair }
+import ./room { Chair, Tile }
 import ./round { Turn }
 
 // A held key repeats faster than the beam turns. Keeping more presses would make it overshoot.
 const max_nudges = 2
 
 pub type Steering { direction: Turn = :clockwise, motion: Motion = :turning(0) }
-type Motion = turning(Size) | sweeping
+
+// A check is one of the motions, so any key that steers the beam ends it.
+type Motion = turning(Size) | sweeping | checking(mark: Tile, was_sweeping: Bool)
 
 pub fn Steering.new() -> Steering { Steering {} }
 
@@ -19,24 +21,45 @@ pub fn Steering.nudge(edit self, direction: Turn) {
 
 // Swings to a chair by the shorter way.
 pub fn Steering.aim(edit self, from: Heading, chair: Chair) {
-  clockwise = (beam.heading_to(chair) - from).floor_mod(heading_count)
-  self = if clockwise == 0 {
-    Steering { direction: @direction, motion: :turning(0) }
-  } else if clockwise <= heading_count / 2 {
-    Steering { direction: :clockwise, motion: :turning(clockwise) }
-  } else {
-    Steering { direction: :counterclockwise, motion: :turning(heading_count - clockwise) }
+  to = beam.heading_to(chair)
+  turn = turn_toward(from, to)
+  if turn != :still { @direction = turn }
+  @motion = :turning(((to - from) * turn.headings).floor_mod(heading_count))
+}
+
+// The first turn of the shorter way.
+fn turn_toward(from: Heading, to: Heading) -> Turn {
+  clockwise = (to - from).floor_mod(heading_count)
+  if clockwise == 0 { return :still }
+  if clockwise <= heading_count / 2 { :clockwise } else { :counterclockwise }
+}
+
+// A sweep goes the way that the beam last turned, apart from a check's turns.
+pub fn Steering.toggle_sweep(edit self) {
+  @motion = if @can_stop() { :turning(0) } else { :sweeping }
+}
+
+// Whether `toggle_sweep` would hold the beam still.
+pub fn Steering.can_stop(self) -> Bool { @motion is :sweeping | :checking(_, _) }
+
+// Begins a check, or moves the mark of the one that's running.
+pub fn Steering.check(edit self, mark: Tile) {
+  @motion = :checking(mark, @motion is :sweeping | :checking(_, true))
+}
+
+pub fn Steering.end_check(edit self) {
+  if @motion is :checking(_, was_sweeping) {
+    @motion = if was_sweeping { :sweeping } else { :turning(0) }
   }
 }
 
-// A sweep goes the way that the beam last turned.
-pub fn Steering.toggle_sweep(edit self) {
-  @motion = if @is_sweeping() { :turning(0) } else { :sweeping }
+// The marked tile, while a check is running.
+pub fn Steering.mark(self) -> Tile? {
+  if @motion is :checking(mark, _) { mark } else { none }
 }
 
-pub fn Steering.is_sweeping(self) -> Bool { @motion is :sweeping }
-
-pub fn Steering.next_turn(edit self) -> Turn {
+pub fn Steering.next_turn(edit self, from: Heading) -> Turn {
+  if @mark() is some(mark) { return turn_toward(from, beam.nearest_heading(mark)) }
   if @motion is :turning(left) {
     if left == 0 { return :still }
     @motion = :turning(left - 1)
