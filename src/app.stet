@@ -2,11 +2,12 @@
 // the screen or the clock.
 import random
 import ./answer { Answer }
+import ./check { Finding }
 import ./doubts { Doubts }
 import ./guests { Guest }
 import ./party { Party, Walkers }
 import ./replay { Film, Replay }
-import ./round { Round }
+import ./round { Round, Tick, tick_time }
 import ./steering { Steering }
 
 // The levels of difficulty.
@@ -17,6 +18,11 @@ pub table Evening | title: Str     | max_walkers: Walkers {
 }
 
 pub type Stage = briefing | dark | paused | naming(Answer) | verdict(Answer, Replay)
+
+// How a check came out, and when.
+data Report { finding: Finding, tick: Tick }
+
+const report_time = 2s
 
 pub type App {
   // The seed stays private, since the whole case follows from it.
@@ -32,6 +38,7 @@ pub type App {
   // The guest whose cloud the player has picked out from the others.
   pub followed: Guest? = none,
   doubts: Doubts = Doubts(),
+  report: Report? = none,
 }
   // The case depends on these three, and on nothing else that the player has done.
   claim round.is_played_at(@round, deal(@seed, @evening, @new_cases))
@@ -95,10 +102,44 @@ pub fn App.tick(edit self) {
       @round.advance(@steering.next_turn(@round.heading()))
       @film.push(Frozen.of(@round))
       @doubts.record(@round.look, @round.notebook, @round.tick)
-      if @round.is_over() { @stage = :naming(Answer(@round.truth())) }
+      if @round.is_over() {
+        @steering.end_check()
+        @stage = :naming(Answer(@round.truth()))
+      } else {
+        @follow_mark()
+      }
     }
     :verdict(_, replay) => replay.tick()
   }
+}
+
+fn App.follow_mark(edit self) {
+  mark = @steering.mark() else return
+  match check.follow(mark, @round.heading(), @round.look, @round.notebook) {
+    :marking(tile) => @steering.check(tile)
+    :ended(finding) => {
+      @steering.end_check()
+      @report = Report { finding, tick: @round.tick }
+    }
+  }
+}
+
+// Ends the check that's running, or else begins one on the latest doubt.
+pub fn App.toggle_check(edit self) {
+  @report = none
+  if @steering.mark() is not none {
+    @steering.end_check()
+  } else if @doubts.latest(@followed) is some(tile) {
+    @steering.check(tile)
+  } else {
+    @report = Report { finding: :nothing_to_check, tick: @round.tick }
+  }
+}
+
+// How the last check came out, for as long as that's shown.
+pub fn App.finding(self) -> Finding? {
+  report = try @report
+  if tick_time * (@round.tick - report.tick) < report_time { report.finding } else { none }
 }
 
 // Does nothing until every line has a name.

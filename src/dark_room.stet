@@ -2,6 +2,7 @@
 // and is never given the round, which has the truth in it.
 import extra/tui { Frame, Run }
 import ./beam { full_exposure }
+import ./check { Finding }
 import ./floor_plan { put }
 import ./guests { Guest }
 import ./look { Hands, Look, Sight }
@@ -15,8 +16,15 @@ const backdrop = floor_plan.Light.strong.floor
 const caption_columns = 77
 
 // If a guest is being followed, theirs is the only cloud on the floor.
-pub fn draw(look: Look, notebook: Notebook, battery: Int, followed: Guest?) -> Frame {
-  var frame = floor_plan.under_beam("Dining room", look, battery)
+pub fn draw(
+  look: Look,
+  notebook: Notebook,
+  battery: Int,
+  followed: Guest?,
+  mark: Tile? = none,
+  finding: Finding? = none,
+) -> Frame {
+  var frame = floor_plan.under_beam(title(mark, finding), look, battery)
   for tile in room.floor {
     if look.sights.has(tile) { continue }
     shown = notebook.candidates(tile).filter(guest => followed is none or followed == guest)
@@ -34,6 +42,18 @@ pub fn draw(look: Look, notebook: Notebook, battery: Int, followed: Guest?) -> F
   }
 
   frame
+}
+
+fn title(mark: Tile?, finding: Finding?) -> Text {
+  if mark is not none { return "Dining room: checking" }
+  match finding {
+    none => "Dining room"
+    some(:guest(guest, :hidden)) => "Dining room: {guest.title}"
+    some(:guest(guest, :empty)) => "Dining room: {guest.title}, empty-handed"
+    some(:guest(guest, :brooch)) => "Dining room: {guest.title}, with the brooch"
+    some(:lost) => "Dining room: lost them"
+    some(:nothing_to_check) => "Dining room: nothing to check"
+  }
 }
 
 // A silhouette that the notebook can name takes that guest's color. Any other is black, with

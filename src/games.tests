@@ -68,6 +68,8 @@ pub fn page_of(app: App) -> Drawing {
   Drawing { rows: room_of(app).rows.map(row => copy row[floor_plan.columns..]) }
 }
 
+pub fn title_of(app: App) -> Text { room_of(app).text(3, 0, 44).cut_text(" ─").0 }
+
 pub fn caption_of(app: App) -> Text { screen.draw(app).text().lines()[22].trim() }
 
 pub fn Drawing.text(self, column: Int, row: Int, width: Int) -> Text {

@@ -57,7 +57,14 @@ fn briefing_parts(app: App) -> Parts {
 fn dark_parts(app: App) -> Parts {
   Parts {
     status: countdown(app.round),
-    room: dark_room.draw(app.round.look, app.round.notebook, app.round.battery(), app.followed),
+    room: dark_room.draw(
+      app.round.look,
+      app.round.notebook,
+      app.round.battery(),
+      app.followed,
+      app.steering.mark(),
+      app.finding(),
+    ),
     page: notebook_page.draw(app.round.notebook, app.followed),
     caption: dark_room.caption(app.round.look, app.round.notebook),
     keys: help([

@@ -1,6 +1,6 @@
 // These play the game by its keys, in a Session, which runs the view with no terminal.
 import ./app { hosting }
-import ./games { page_of }
+import ./games { page_of, title_of }
 import ./guests { Scene }
 import ./party { Party, planned, twin_of }
 import ./replay { Replay }
@@ -11,6 +11,7 @@ const left = "\x1b[D"
 const right = "\x1b[C"
 const up = "\x1b[A"
 const backspace = "\x7f"
+const tab = "\t"
 
 type Player { app: App, session: ui.Session }
 
@@ -557,4 +558,188 @@ test "no case comes up again for another seed, evening or number of new cases" {
 
 test "the first Dinner party is planned from the seed itself" (seed: Int) {
   expect story_of(App(seed).round) == story_of(round.Round(planned(seed, 3)))
+}
+
+// Plays on until the game's clock shows this time since Enter, without drawing.
+fn Player.play_until(edit self, time: Duration) {
+  while round.tick_time * @app.round.tick < time {
+    expect @app.stage is :dark
+    @app.tick()
+  }
+}
+
+fn Player.press_at(edit self, time: Duration, keys: Str) {
+  @play_until(time)
+  @press(keys)
+}
+
+// A player of seed 7's first Dinner party, who sweeps from the start and then presses these keys.
+fn sweeping_until(time: Duration, keys: Str) -> Player {
+  var player = Player(7)
+  player.press(" ")
+  player.press_at(time, keys)
+  player
+}
+
+fn Player.degrees_at(edit self, time: Duration) -> Int {
+  @play_until(time)
+  15 * @app.round.heading()
+}
+
+fn Player.title_at(edit self, time: Duration) -> Text {
+  @play_until(time)
+  title_of(@app)
+}
+
+fn Player.mark_at(edit self, time: Duration) -> Tile? {
+  @play_until(time)
+  @app.steering.mark()
+}
+
+fn Player.expect_result(edit self, time: Duration, degrees: Int, result: Str) {
+  expect @title_at(time - round.tick_time) == "Dining room: checking"
+  expect @title_at(time) == "Dining room: {result}"
+  expect @degrees_at(time) == degrees and @mark_at(time) is none
+}
+
+test "Tab swings back to a doubt, stays until it's settled, and sweeps on" {
+  var player = sweeping_until(2.4s, tab)
+  expect player.degrees_at(2.4s) == 0 and player.screen().contains("Nobody in the beam.")
+  expect player.mark_at(2.4s) == Tile { x: -7, y: -4 }
+  expect player.degrees_at(2.8s) == 300
+  expect player.mark_at(2.9s) == Tile { x: -7, y: -4 }
+  expect player.mark_at(3s) == Tile { x: -7, y: -3 }
+  player.expect_result(3.4s, 300, "Ada, empty-handed")
+  expect not player.app.round.notebook.suspects.has(:ada)
+  expect player.degrees_at(3.5s) == 315 and player.degrees_at(3.6s) == 330
+  expect player.title_at(5.3s) == "Dining room: Ada, empty-handed"
+  expect player.title_at(5.4s) == "Dining room"
+}
+
+test "Tab marks the latest doubt, or the latest that could be the guest who's followed" {
+  (keys, mark, end, degrees, result) = each(
+    ("", Tile { x: 7, y: -2 }, 4.4s, 60, "Edith, empty-handed"),
+    ("d", Tile { x: 3, y: -7 }, 4.6s, 45, "Dmitri, empty-handed"),
+  )
+
+  var player = sweeping_until(3.3s, keys + tab)
+  expect player.mark_at(3.3s) == mark
+  player.expect_result(end, degrees, result)
+}
+
+test "with nothing to check, the beam goes on as it was" {
+  var player = sweeping_until(3.3s, "c" + tab)
+  expect player.title_at(3.3s) == "Dining room: nothing to check"
+  expect player.degrees_at(3.4s) == 150
+  expect player.title_at(5.2s) == "Dining room: nothing to check"
+  expect player.title_at(5.3s) == "Dining room"
+
+  var swinging = Player(7)
+  swinging.press("3" + tab)
+  expect swinging.degrees_at(1s) == 90
+}
+
+test "a doubt can be marked a second after it was shown, though the figure may be gone" {
+  var player = sweeping_until(4s, tab), late = sweeping_until(4.1s, tab)
+  expect player.mark_at(4s) == Tile { x: 7, y: -2 }
+  player.expect_result(5.1s, 75, "lost them")
+  expect player.degrees_at(5.2s) == 90
+  expect late.title_at(4.1s) == "Dining room: nothing to check"
+}
+
+test "when a huddle parts, the mark goes with the topmost" {
+  var player = sweeping_until(15.2s, tab)
+  expect player.mark_at(15.2s) == Tile { x: 6, y: 5 }
+  expect player.app.round.truth().guests_at(Tile { x: 6, y: 5 }).size == 2
+  expect player.mark_at(15.6s) == Tile { x: 6, y: 4 }
+  expect player.app.round.look.sights[Tile { x: 5, y: 5 }] == :silhouette
+  player.expect_result(16.4s, 120, "Cora, with the brooch")
+}
+
+test "a check doesn't wait for the face of a silhouette that's no doubt" {
+  var player = having_chosen(left)
+  player.press("\r ")
+  player.press_at(7.9s, tab)
+  mark = Tile { x: 2, y: -7 }
+  expect player.mark_at(7.9s) == mark
+  expect player.degrees_at(8.4s) == 30 and player.app.round.look.sights[mark] == :nobody
+  player.expect_result(8.5s, 15, "Dmitri")
+  expect player.app.round.look.sights[Chair.north.tile] == :silhouette
+}
+
+test "Tab, Space, an arrow or a chair's number ends a check with no result" {
+  (key, path) = each(
+    (tab, [315, 330, 345, 0, 15, 30, 45, 60, 75]),
+    (" ", [300, 300, 300, 300, 300, 300, 300, 300, 300]),
+    (left, [285, 285, 285, 285, 285, 285, 285, 285, 285]),
+    (right, [315, 315, 315, 315, 315, 315, 315, 315, 315]),
+    ("5", [285, 270, 255, 240, 225, 210, 195, 180, 180]),
+  )
+
+  var player = sweeping_until(2.4s, tab)
+  player.press_at(2.9s, key)
+  expect player.title_at(2.9s) == "Dining room"
+  for i, degrees in path {
+    time = 3s + round.tick_time * i
+    expect player.degrees_at(time) == degrees and player.title_at(time) == "Dining room"
+  }
+}
+
+test "following a guest leaves a check running" {
+  var player = sweeping_until(2.4s, tab)
+  player.press_at(2.9s, "b")
+  player.expect_result(3.4s, 300, "Ada, empty-handed")
+}
+
+// Stops the game's clock for five real seconds, and presses Tab meanwhile.
+fn Player.freeze(edit self, by_pausing: Bool) {
+  if by_pausing { @press("p") } else { @session.resize((79, 24)) }
+  _ = @screen()
+  @press(tab)
+  @wait(5s)
+  if by_pausing { @press("p") } else { @session.resize((80, 24)) }
+  _ = @screen()
+}
+
+test "a pause or a small terminal freezes a doubt, a check and its result" {
+  by_pausing = each(true, false)
+  var player = sweeping_until(2.4s, "")
+  player.freeze(by_pausing)
+  player.press(tab)
+  player.play_until(2.9s)
+  player.freeze(by_pausing)
+  player.expect_result(3.4s, 300, "Ada, empty-handed")
+  player.freeze(by_pausing)
+  expect player.title_at(5.3s) == "Dining room: Ada, empty-handed"
+  expect player.title_at(5.4s) == "Dining room"
+}
+
+test "light that has already fallen on a face counts, and a still beam stays still" {
+  var player = Player(7)
+  player.press(tab)
+  expect player.title_at(0s) == "Dining room: nothing to check" and player.degrees_at(14s) == 0
+  player.press("2")
+  player.press_at(14.7s, tab)
+  expect player.mark_at(14.7s) == Chair.northeast.tile
+  player.expect_result(15s, 45, "Felix")
+  expect player.degrees_at(15.1s) == 45 and player.degrees_at(16s) == 45
+}
+
+test "a check ends when the power returns, and nothing of it reaches the next case" {
+  var player = sweeping_until(53.9s, tab), plain = sweeping_until(53.9s, "")
+  expect player.title_at(53.9s) == "Dining room: checking"
+  expect player.frame_after("").runs() == plain.frame_after("").runs()
+  expect player.app.stage is :naming(_) and player.mark_at(54s) is none
+  expect player.frame_after(tab).runs() == plain.frame_after("").runs()
+  player.press("abcdefa\rn\r")
+  expect player.title_at(0s) == "Dining room"
+  player.press(tab)
+  expect player.title_at(0s) == "Dining room: nothing to check"
+}
+
+test "Tab does nothing outside the dark" {
+  var player = player_at(each(Place.briefing, :paused, :naming, :replay, :small_terminal))
+  before = copy player.app
+  player.press(tab)
+  expect player.app == before
 }
