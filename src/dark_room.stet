@@ -41,6 +41,7 @@ pub fn draw(
     }
   }
 
+  if mark is some(tile) { floor_plan.highlight(edit frame, tile) }
   frame
 }
 

@@ -1,3 +1,4 @@
+import colors { ColorSupport }
 import random
 import ./app { App, Evening, hosting }
 import ./games { Drawing, caption_of, groups, play, room_of, shown_with }
@@ -192,4 +193,33 @@ test "with 16 colors, Ada's silhouette isn't Dmitri's, and Cora's isn't Felix's"
 test "with 16 colors, Ada's letter shows on her cloud" {
   style = in_16_colors(:ada, [])
   expect style.color != style.background
+}
+
+// Only the marked tile changes. It keeps its characters and their color, on a background that
+// nothing else in the room has, in reverse video for a terminal with no colors.
+fn expect_mark(look: Look, notebook: Notebook, mark: Tile) {
+  plain = Drawing(draw(look, notebook, 100, none))
+  marked = Drawing(draw(look, notebook, 100, none, mark))
+  expect room.all_tiles.filter(tile => marked.cells(tile) != plain.cells(tile)) == [mark]
+  expect marked.picture(mark) == plain.picture(mark)
+  backgrounds = Set.of(room.all_tiles.map(tile => plain.cell(tile).style.background))
+  for i, cell in marked.cells(mark) {
+    expect cell.style.reverse and cell.style.background == plain.cells(mark)[i].style.color
+    for palette in [ColorSupport.ansi16, :ansi256, :true_color] {
+      shown = shown_with(palette, cell.style)
+      expect shown.color != shown.background
+      expect not backgrounds.any(background => {
+        shown_with(palette, tui.Style { background }).background == shown.color
+      })
+    }
+  }
+}
+
+test "the marked tile stands out, lit or not, without hiding what's drawn there" {
+  (group, mark) = (each(groups()), each(bare_floor, Chair.east.tile))
+  notebook = notebook_with(guest => if group.has(guest) { [mark] } else { [] })
+  expect_mark(Look { sights: Map() }, notebook, mark)
+  for sight in [Sight.nobody, :silhouette, :crowd] {
+    expect_mark(Look { sights: Map.of_pairs([(mark, sight)]) }, notebook, mark)
+  }
 }

@@ -12,6 +12,10 @@ pub const rows = 2 * half_height + 3
 const wood = rgb(0x2a1610)
 const upholstery = rgb(0xc08c60)
 
+// A black silhouette and each guest's color can be read on this, and it's unlike any cloud's shade,
+// even with 16 colors.
+const mark_color = rgb(0x6c6c6c)
+
 pub fn put(edit frame: Frame, tile: Tile, picture: Str, style: Style) {
   frame.put(column_of(tile), row_of(tile), picture, style)
 }
@@ -34,6 +38,19 @@ pub fn put_huddle(edit frame: Frame, tile: Tile, guests: [Guest]) {
     }
 
     frame.put(column_of(tile) + i, row_of(tile), mark, ink(night, on: color, bold: true))
+  }
+}
+
+// Changes a tile's background, and keeps what's drawn on it.
+pub fn highlight(edit frame: Frame, tile: Tile) {
+  cells =
+    frame.runs()[row_of(tile)].flat_map(run => run.text.char_list().map(char => (char, run.style)))
+  for column in column_of(tile)..column_of(tile) + 2 {
+    (char, style) = cells[column]
+
+    // The colors are swapped and then reversed, so that it stands out without colors too.
+    marked = Style { ..ink(mark_color), background: style.color, bold: style.bold, reverse: true }
+    frame.put(column, row_of(tile), "{char}", marked)
   }
 }
 

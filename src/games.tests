@@ -81,4 +81,9 @@ pub fn Drawing.picture(self, tile: Tile) -> Text { @text(2 * tile.x + 23, tile.y
 
 pub fn Drawing.cells(self, tile: Tile) -> [Cell] { @rows[tile.y + 10][2 * tile.x + 23..][..2] }
 
+// The tiles that are drawn as marked.
+pub fn Drawing.marks(self) -> List<Tile> {
+  room.all_tiles.filter(tile => @cell(tile).style.reverse)
+}
+
 pub fn Drawing.cell(self, tile: Tile) -> Cell { @cells(tile)[0] }

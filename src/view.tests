@@ -1,6 +1,6 @@
 // These play the game by its keys, in a Session, which runs the view with no terminal.
 import ./app { hosting }
-import ./games { page_of, title_of }
+import ./games { page_of, room_of, title_of }
 import ./guests { Scene }
 import ./party { Party, planned, twin_of }
 import ./replay { Replay }
@@ -593,7 +593,9 @@ fn Player.title_at(edit self, time: Duration) -> Text {
 
 fn Player.mark_at(edit self, time: Duration) -> Tile? {
   @play_until(time)
-  @app.steering.mark()
+  mark = @app.steering.mark()
+  expect room_of(@app).marks() == if mark is some(tile) { [tile] } else { [] }
+  mark
 }
 
 fn Player.expect_result(edit self, time: Duration, degrees: Int, result: Str) {
