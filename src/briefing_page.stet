@@ -11,6 +11,7 @@ const rules = [
   "The lights have failed, and a guest has the stolen brooch. You're on the table with a flashlight.",
   "Sweep the room, or the notebook's paths will mix. Rest the beam on a ?? to make out the face.",
   "Catch a face away from its chair to check for the ◆.",
+  "Tab swings back to check a doubtful figure for you.",
   "When the power returns, say who sits where.",
 ]
 

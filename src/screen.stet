@@ -71,6 +71,7 @@ fn dark_parts(app: App) -> Parts {
       ("←→", "turn"),
       ("1-8", "aim"),
       ("Space", if app.steering.can_stop() { "stop " } else { "sweep" }),
+      ("Tab", "check"),
       ("a-f", "follow a guest"),
       ("p", "pause"),
     ]),

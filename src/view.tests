@@ -745,3 +745,17 @@ test "Tab does nothing outside the dark" {
   player.press(tab)
   expect player.app == before
 }
+
+test "the briefing and the line of keys teach Tab, and Space stops a check" {
+  var player = at_briefing(7)
+  expect player.screen().contains("Tab swings back")
+  expect page_of(player.app).text(0, 20, 32) == "╰{"─".repeat(30)}╯"
+  player.press("\r")
+  keys = "←→ turn  1-8 aim  Space sweep  Tab check  a-f follow a guest  p pause  q quit"
+  expect player.screen().lines()[23].trim() == keys
+  player.press_at(14s, "2")
+  player.press_at(14.7s, tab)
+  expect player.screen().lines()[23].trim() == keys.replace("sweep", "stop ")
+  player.press_at(15s, "")
+  expect player.screen().lines()[23].trim() == keys
+}

@@ -32,6 +32,8 @@ fn main() {
   wait_for(terminal, edit screen, "Your roll call")
   terminal.add("\r ".bytes)
   wait_for(terminal, edit screen, "Space stop")
+  terminal.add("\t".bytes)
+  wait_for(terminal, edit screen, "Dining room: ")
   terminal.add("q".bytes)
 
   // Read to the end, since it can't end while the terminal's buffer is full.
