@@ -291,7 +291,7 @@ type KeyNumber = Int where 0 <= it < dark_key_count
 type MoveTicks = Int where 0 <= it <= 24
 type Moves = List<Move> where it.size <= 10
 
-const dark_key_count = 14
+const dark_key_count = 15
 
 const keys_in_the_dark: [Str; dark_key_count] = [
   left,
@@ -308,6 +308,7 @@ const keys_in_the_dark: [Str; dark_key_count] = [
   "a",
   "d",
   "p",
+  tab,
 ]
 
 fn Twins.have_the_same_look(self) -> Bool { @one.app.round.look == @other.app.round.look }
@@ -325,6 +326,27 @@ test "two evenings look the same until the beam tells them apart" (seed: u8, mov
       if not twins.have_the_same_look() { return }
     }
   }
+}
+
+test "a check looks the same in two evenings until the beam tells them apart" {
+  (seed, start) = (each(0, 2), each(50, 200, 350))
+  var twins = Twins(seed)
+  expect twins.look_the_same_after("\r ")
+  for _ in 0..start {
+    twins.one.app.tick()
+    twins.other.app.tick()
+  }
+
+  var has_checked = false
+  while twins.one.app.stage is :dark {
+    is_same =
+      twins.look_the_same_after(if twins.one.app.steering.mark() is none { tab } else { "" })
+    if not twins.have_the_same_look() { break }
+    expect is_same
+    if twins.one.app.steering.mark() is not none { has_checked = true }
+  }
+
+  expect has_checked
 }
 
 test "pressing a chair's number twice doesn't reverse the next sweep" {
