@@ -2,12 +2,14 @@
 // the screen or the clock.
 import random
 import ./answer { Answer }
-import ./check { Finding }
-import ./doubts { Doubts }
+import ./beam { Heading }
+import ./check { Checker, Finding }
 import ./guests { Guest }
+import ./look { Look }
+import ./notebook { Notebook }
 import ./party { Party, Walkers }
 import ./replay { Film, Replay }
-import ./round { Round, Tick, tick_time }
+import ./round { Round, Tick }
 import ./steering { Steering }
 
 // The levels of difficulty.
@@ -18,11 +20,6 @@ pub table Evening | title: Str     | max_walkers: Walkers {
 }
 
 pub type Stage = briefing | dark | paused | naming(Answer) | verdict(Answer, Replay)
-
-// How a check came out, and when.
-data Report { finding: Finding, tick: Tick }
-
-const report_time = 2s
 
 pub type App {
   // The seed stays private, since the whole case follows from it.
@@ -37,8 +34,7 @@ pub type App {
   pub steering: Steering = Steering(),
   // The guest whose cloud the player has picked out from the others.
   pub followed: Guest? = none,
-  doubts: Doubts = Doubts(),
-  report: Report? = none,
+  checker: Checker = Checker(),
 }
   // The case depends on these three, and on nothing else that the player has done.
   claim round.is_played_at(@round, deal(@seed, @evening, @new_cases))
@@ -96,51 +92,55 @@ pub fn App.tick(edit self) {
     identical(@round, old @round) and identical(@film, old @film)
   }
 
+  // The beam and any check go by the player's keys, the look and the notebook, and by nothing else.
+  claim if old @stage is :dark {
+    identical(
+      (@round.heading(), @steering, @checker),
+      steered(
+        old @round.heading(),
+        old @steering,
+        old @checker,
+        @round.look,
+        @round.notebook,
+        @round.tick,
+      ),
+    )
+  }
+
   match edit @stage {
     :briefing | :paused | :naming(_) => {}
     :dark => {
       @round.advance(@steering.next_turn(@round.heading()))
       @film.push(Frozen.of(@round))
-      @doubts.record(@round.look, @round.notebook, @round.tick)
-      if @round.is_over() {
-        @steering.end_check()
-        @stage = :naming(Answer(@round.truth()))
-      } else {
-        @follow_mark()
-      }
+      @checker.advance(edit @steering, @round.heading(), @round.look, @round.notebook, @round.tick)
+      if @round.is_over() { @stage = :naming(Answer(@round.truth())) }
     }
     :verdict(_, replay) => replay.tick()
   }
 }
 
-fn App.follow_mark(edit self) {
-  mark = @steering.mark() else return
-  match check.follow(mark, @round.heading(), @round.look, @round.notebook) {
-    :marking(tile) => @steering.check(tile)
-    :ended(finding) => {
-      @steering.end_check()
-      @report = Report { finding, tick: @round.tick }
-    }
-  }
+// Only claims use this. It says what a tick does to the beam and a check, with no party to look at.
+fn steered(
+  from: Heading,
+  take steering: Steering,
+  take checker: Checker,
+  look: Look,
+  notebook: Notebook,
+  now: Tick,
+) -> (Heading, Steering, Checker) {
+  heading = beam.turned(from, steering.next_turn(from).headings)
+  checker.advance(edit steering, heading, look, notebook, now)
+  (heading, steering, checker)
 }
 
-// Ends the check that's running, or else begins one on the latest doubt.
 pub fn App.toggle_check(edit self) {
-  @report = none
-  if @steering.mark() is not none {
-    @steering.end_check()
-  } else if @doubts.latest(@followed) is some(tile) {
-    @steering.check(tile)
-  } else {
-    @report = Report { finding: :nothing_to_check, tick: @round.tick }
-  }
+  // The notebook takes no account of the mark.
+  claim identical(@round, old @round)
+
+  @checker.toggle(edit @steering, @followed, @round.tick)
 }
 
-// How the last check came out, for as long as that's shown.
-pub fn App.finding(self) -> Finding? {
-  report = try @report
-  if tick_time * (@round.tick - report.tick) < report_time { report.finding } else { none }
-}
+pub fn App.finding(self) -> Finding? { @checker.finding(@round.tick) }
 
 // Does nothing until every line has a name.
 pub fn App.submit(edit self) {
@@ -188,4 +188,14 @@ pub fn stay_alike(take one: App, take other: App) -> ProofOnly<Bool> {
   spec show_the_same =
     identical(one.round.look, other.round.look) and (have_same_chairs or not one.round.is_over())
   proof_only(if were_alike and show_the_same { differ_only_in_secret(one, other) })
+}
+
+// Tab does the same in two games that the player can't tell apart. Nothing calls this either.
+pub fn check_alike(take one: App, take other: App) -> ProofOnly<Bool> {
+  claim result
+
+  spec were_alike = differ_only_in_secret(one, other)
+  one.toggle_check()
+  other.toggle_check()
+  proof_only(if were_alike { differ_only_in_secret(one, other) })
 }
