@@ -4,7 +4,7 @@ import random
 import ./answer { Answer }
 import ./beam { Heading }
 import ./check { Checker, Finding }
-import ./guests { Guest }
+import ./guests { Guest, has_room }
 import ./look { Look }
 import ./notebook { Notebook }
 import ./party { Party, Walkers }
@@ -107,6 +107,21 @@ pub fn App.tick(edit self) {
     )
   }
 
+  // Once the beam shows the marked guest, it keeps them lit and marked until the check names them,
+  // so long as nobody else comes within two tiles. The build checks `can_keep_up_with` of every
+  // tile.
+  claim every guest: Guest {
+    if old @stage is :dark
+        and (old self).is_watching(guest)
+        and beam.can_keep_up_with((old @round).truth().place(guest))
+        and has_room(@round.truth(), guest) {
+      @round.look.sights.has(@round.truth().place(guest))
+        and (@is_watching(guest)
+          or @round.is_over()
+          or (@finding() is some(:guest(named, _)) and named == guest))
+    }
+  }
+
   match edit @stage {
     :briefing | :paused | :naming(_) => {}
     :dark => {
@@ -117,6 +132,13 @@ pub fn App.tick(edit self) {
     }
     :verdict(_, replay) => replay.tick()
   }
+}
+
+// Whether the guest is really on the marked tile, and that's lit.
+spec fn App.is_watching(self, guest: Guest) -> Bool {
+  @steering.mark() is some(mark)
+    and @round.truth().place(guest) == mark
+    and @round.look.sights.has(mark)
 }
 
 // Only claims use this. It says what a tick does to the beam and a check, with no party to look at.

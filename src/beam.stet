@@ -2,7 +2,7 @@
 import math { tau }
 import ./guests { Guest, Scene, guest_count }
 import ./look { Hands, Look, Sight, is_alone_at, is_true_look, is_true_sight }
-import ./room { Chair, Tile, is_chair }
+import ./room { Chair, Tile, is_chair, is_step }
 
 // Headings count clockwise from the top of the screen.
 pub const heading_count = 24
@@ -37,6 +37,36 @@ pub fn nearest_heading(tile: Tile) -> Heading {
   headings = F64(tile.x).atan2(F64(-tile.y)) / tau * F64(heading_count)
   turned(0, headings.round().to_int() else panic("an angle is half a turn at most"))
 }
+
+// Wherever the beam lights this tile from, one turn at most brings it to the nearest heading, and
+// that lights every tile that a guest could step to.
+pub spec fn can_keep_up_with(tile: Tile) -> Bool {
+  (every heading: Heading {
+    if cone(heading).has(tile) { is_beside(heading, nearest_heading(tile)) }
+  })
+    and every next: Tile {
+      if is_step(tile, next) { cone(nearest_heading(tile)).has(next) }
+    }
+}
+
+pub fn is_beside(one: Heading, other: Heading) -> Bool {
+  other == one or other == turned(one, 1) or other == turned(one, -1)
+}
+
+fn has_margin(tile: Tile) -> Bool {
+  claim if result { can_keep_up_with(tile) }
+
+  nearest = nearest_heading(tile)
+  for heading in 0..heading_count {
+    if cone(heading).has(tile) and not is_beside(heading, nearest) { return false }
+  }
+
+  tile.next_tiles().all(next => cone(nearest).has(next))
+}
+
+// The prover can't work out the cones, so the build tries every tile of the floor.
+const can_keep_up_everywhere: Bool = room.floor_tiles().all(tile => has_margin(tile))
+claim can_keep_up_everywhere
 
 pub fn turned(heading: Heading, clockwise: Int) -> Heading {
   (heading + clockwise).floor_mod(heading_count)

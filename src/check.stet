@@ -2,7 +2,7 @@
 // never given the true scene.
 import ./beam { Heading }
 import ./doubts { Doubts, is_doubt }
-import ./guests { Guest, Scene }
+import ./guests { Guest, Scene, has_room }
 import ./look { Hands, Look, is_true_look }
 import ./notebook { Notebook, allows }
 import ./room { Tile }
@@ -46,6 +46,18 @@ pub fn Checker.advance(
   notebook: Notebook,
   now: Tick,
 ) {
+  // The mark stays with a guest who has room, until the check names them.
+  claim every scene: Scene {
+    every guest: Guest {
+      if now < last_tick
+          and (old steering).mark() is some(mark)
+          and is_easy_to_follow(guest, scene, mark, look, notebook) {
+        steering.mark() == scene.place(guest)
+          or (@finding(now) is some(:guest(named, _)) and named == guest)
+      }
+    }
+  }
+
   @doubts.record(look, notebook, now)
   mark = steering.mark() else return
   if now == last_tick { return steering.end_check() }
@@ -64,6 +76,22 @@ pub fn Checker.finding(self, now: Tick) -> Finding? {
   if tick_time * (now - report.tick) < report_time { report.finding } else { none }
 }
 
+// Whether the guest has room and is a step from the mark at most, and the beam shows both.
+spec fn is_easy_to_follow(
+  guest: Guest,
+  scene: Scene,
+  mark: Tile,
+  look: Look,
+  notebook: Notebook,
+) -> Bool {
+  allows(notebook, scene)
+    and is_true_look(look, scene)
+    and has_room(scene, guest)
+    and look.sights.has(mark)
+    and look.sights.has(scene.place(guest))
+    and scene.place(guest).distance_to(mark) <= 1
+}
+
 fn follow(mark: Tile, heading: Heading, look: Look, notebook: Notebook) -> Progress {
   // A guest who's named is really in the beam, near the mark, with the hands that are reported.
   claim every scene: Scene {
@@ -73,6 +101,15 @@ fn follow(mark: Tile, heading: Heading, look: Look, notebook: Notebook) -> Progr
       look.sights.has(scene.place(guest))
         and scene.place(guest).distance_to(mark) <= 2
         and (hands == :hidden or (hands == :brooch) == (guest == scene.thief))
+    }
+  }
+
+  claim every scene: Scene {
+    every guest: Guest {
+      if is_easy_to_follow(guest, scene, mark, look, notebook) {
+        result == :marking(scene.place(guest))
+          or (result is :ended(:guest(named, _)) and named == guest)
+      }
     }
   }
 

@@ -202,7 +202,7 @@ test "the model is compared on every kind of finding" {
   }
 }
 
-fn has_room(app: App, guest: Guest) -> Bool {
+fn is_apart(app: App, guest: Guest) -> Bool {
   truth = app.round.truth()
   Guest.all.all(other => other == guest or truth.place(other).distance_to(truth.place(guest)) > 2)
 }
@@ -218,7 +218,7 @@ test "a marked guest who has room stays lit and marked, until the check names th
     })
 
     app.tick()
-    for guest in watched.filter(guest => has_room(app, guest)) {
+    for guest in watched.filter(guest => is_apart(app, guest)) {
       tile = app.round.truth().place(guest)
       expect app.round.look.sights.has(tile)
       expect app.steering.mark() == tile

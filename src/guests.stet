@@ -29,6 +29,13 @@ pub fn Scene.taken_chairs(self) -> List<Chair> {
   Chair.all.filter(chair => @places.has(chair.tile))
 }
 
+// Whether nobody else is within two tiles of the guest.
+pub spec fn has_room(scene: Scene, guest: Guest) -> Bool {
+  every other: Guest {
+    other == guest or scene.place(other).distance_to(scene.place(guest)) > 2
+  }
+}
+
 pub spec fn has_shared_tile(scene: Scene) -> Bool {
   any guest: Guest {
     any other: Guest { guest != other and scene.place(guest) == scene.place(other) }

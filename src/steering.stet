@@ -59,6 +59,12 @@ pub fn Steering.mark(self) -> Tile? {
 }
 
 pub fn Steering.next_turn(edit self, from: Heading) -> Turn {
+  // Turning leaves the mark alone, and reaches a heading that's beside the beam's at once.
+  claim @mark() == old @mark()
+  claim if @mark() is some(mark) and beam.is_beside(from, beam.nearest_heading(mark)) {
+    beam.turned(from, result.headings) == beam.nearest_heading(mark)
+  }
+
   if @mark() is some(mark) { return turn_toward(from, beam.nearest_heading(mark)) }
   if @motion is :turning(left) {
     if left == 0 { return :still }
