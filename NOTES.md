@@ -1,7 +1,10 @@
 # Notes
 
 ## Open questions about the spec
-None.
+- Does rule 11 cover a guest who has left the mark before the beam gets back to it? It's taken to
+  begin once the beam shows them on the marked tile. A guest who's three tiles away by then is
+  `lost them` even if they're in the beam, since the mark moves two tiles at most. In a trial of
+  ten Dinner parties, that was about one check in sixty.
 
 ## Rules that must always hold
 1. The notebook never rules out the place where a guest really is, and never clears the real thief.

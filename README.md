@@ -23,11 +23,20 @@ replay look alike.
   the end, as the battery fades, and all that time the other paths are mixing.
 - **Watch the walkers.** Make out a face away from its chair, and you also see whether they hold the
   brooch, `◆`.
+- **Check a figure with `Tab`.** The beam swings back to the latest doubt of the last second: a
+  huddle, a `??`, or a walker who could be the thief, while several guests could. It marks the tile,
+  stays with the figure until the doubt is settled, and sweeps on if it was sweeping. The room's
+  title gives the result. If you're following a guest, it only picks a figure that could be them.
+  `Tab` again, or any key that steers the beam, ends the check.
+
+The mark goes to the nearest figure within two tiles, so among close figures it may pass to someone
+else, and the result is then about them. The notebook takes no account of the mark. A guest who has
+walked farther than that before the beam gets back is lost.
 
 | When | Keys |
 |-|-|
 | Before | `←` `→` choose how many guests walk at once, and `Enter` begins |
-| In the dark | `←` `→` turn, `1` to `8` swing to a chair, `Space` starts or stops a sweep, `a` to `f` show one guest's places alone, and `p` pauses |
+| In the dark | `←` `→` turn, `1` to `8` swing to a chair, `Space` starts or stops a sweep, `Tab` starts or ends a check, `a` to `f` show one guest's places alone, and `p` pauses |
 | Naming | `a` to `f` name a guest, `↑` `↓` or `1` to `8` choose a line, `Backspace` erases the line's name, or the latest one if the line is blank, and `Enter` submits |
 | The replay | `Space` pauses, `←` `→` step, `a` to `f` follow a guest, and `n` starts a new case |
 
@@ -51,6 +60,12 @@ For every seed, and however the beam is moved:
   notebook and choices of yours are drawn the same, colors and all, whatever their guests are really
   doing. With each tick they stay that way, if the beam shows the same and the same chairs end up
   taken. A look includes the gauge on each silhouette.
+- **A check gives nothing away.** `Tab`, and each tick of a check, do the same in two games that you
+  can't tell apart. `Tab` itself changes neither the notebook nor the look. A guest whom a check
+  names is really in the beam, within two tiles of the mark, and any hands that it reports are true.
+- **A check keeps its figure.** Once a guest is lit on the marked tile, each tick leaves them lit,
+  so long as nobody else is within two tiles. They also stay marked, until the check names them or
+  the power returns. This needs the beam to be wide enough, which the build tries for every tile.
 - **Nobody jumps.** Each guest moves at most one tile at a time, and never onto the table. The
   brooch never changes hands.
 - **Everyone ends in a chair.** When the power returns, each guest is in exactly one chair, and no
@@ -85,6 +100,10 @@ out a crash or an endless loop.
 - **The keys and the timer,** including that they give nothing away. Two evenings that begin with
   the same seating are played with the same keys, and have to look the same until the beam tells
   them apart.
+- **The rest of a check:** what counts as a doubt, how long it's remembered, which one is marked,
+  when the check ends, what the beam does afterwards, and how the mark and the result are shown.
+  Whole games with random keys are compared with a plain model of those rules, apart from the
+  drawing, which is read back from examples.
 - **The notebook's further deductions,** such as naming a silhouette by elimination, and that the
   roll call places everyone. It reasons about one tile at a time, so you can sometimes work out more
   than it does.
@@ -102,6 +121,7 @@ Indexes and arithmetic that aren't proved are checked as the game runs.
 |-|-|
 | room, guests, party | The floor, and what the guests really do on it |
 | beam, look, notebook | What the player sees, and what follows from it |
+| doubts, check | What `Tab` marks, and how a check goes |
 | round, steering, answer, replay, app | A case from start to finish, with no screen |
 | main, view, screen | The terminal, the keys and the layout |
 | paint, floor_plan, dark_room, and the `_page` files | The drawing |
