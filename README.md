@@ -62,7 +62,8 @@ For every seed, and however the beam is moved:
   taken. A look includes the gauge on each silhouette.
 - **A check gives nothing away.** `Tab`, and each tick of a check, do the same in two games that you
   can't tell apart. `Tab` itself changes neither the notebook nor the look. A guest whom a check
-  names is really in the beam, within two tiles of the mark, and any hands that it reports are true.
+  settles on is really in the beam, within two tiles of the mark, and any hands that it finds are
+  true. Passing that result on to the title is only tested.
 - **A check keeps its figure.** Once a guest is lit on the marked tile, each tick leaves them lit,
   so long as nobody else is within two tiles. They also stay marked, until the check names them or
   the power returns. This needs the beam to be wide enough, which the build tries for every tile.
