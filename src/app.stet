@@ -92,6 +92,11 @@ pub fn App.tick(edit self) {
     identical(@round, old @round) and identical(@film, old @film)
   }
 
+  // The notebook goes by the look alone, and takes no account of the mark.
+  claim if old @stage is :dark {
+    identical(@round.notebook, round.written_up(old @round.notebook, @round.tick, @round.look))
+  }
+
   // The beam and any check go by the player's keys, the look and the notebook, and by nothing else.
   claim if old @stage is :dark {
     identical(

@@ -157,7 +157,7 @@ pub fn Round.advance(edit self, turn: Turn) {
 }
 
 // Only claims use this. It says what a tick does to the notebook, with no party to look at.
-fn written_up(take notebook: Notebook, tick: Tick, look: Look) -> Notebook {
+pub fn written_up(take notebook: Notebook, tick: Tick, look: Look) -> Notebook {
   claim keeps_every_story(old notebook, result, tick, look)
 
   if tick % ticks_per_step == 0 { notebook.spread() }
