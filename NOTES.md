@@ -1,10 +1,11 @@
 # Notes
 
 ## Open questions about the spec
-- Does rule 11 cover a guest who has left the mark before the beam gets back to it? It's taken to
-  begin once the beam shows them on the marked tile. A guest who's three tiles away by then is
-  `lost them` even if they're in the beam, since the mark moves two tiles at most. In a trial of
-  ten Dinner parties, that was about one check in sixty.
+- Where should `0` aim when the notebook has lost track of the guest? The ticket says "at their
+  place", but a swing to their true place would give it away, against rule 2. So `0` goes by the
+  notebook. That's just what the ticket asks whenever all the guest's possible places have the same
+  nearest direction. Otherwise it's a best guess, by the rule below, and can miss them. It could
+  instead do nothing then.
 
 ## Rules that must always hold
 1. The notebook never rules out the place where a guest really is, and never clears the real thief.
@@ -19,8 +20,10 @@
 9. The same seed, evening and number of new cases always give the same case.
 10. A check goes only by the player's keys, the notebook and what the beam has shown. It never gives
     away anything unseen.
-11. Once the beam shows the marked figure, it keeps them lit until the check ends, and never loses
-    them, so long as nobody else comes within two tiles.
+11. Once the beam shows a figure on the marked tile, it keeps them lit until the check ends, and
+    never loses them, so long as nobody else comes within two tiles.
+12. `0` never turns the beam faster than the other keys do, and faces take as long as ever.
+13. A case that's played without `0` isn't affected by it in any way.
 
 ## Other rules that a player would notice
 - A round opens with a roll call. Before the clock starts, the beam shows the face in each chair.
@@ -41,7 +44,14 @@
 - A silhouette's `??` goes on a neighboring tile where nobody could be, and is left out if there's none.
 - The caption leaves out any figures that don't fit on its line, and then ends with `…`.
 - Nothing casts a shadow, so the beam shows everyone in its cone.
-- The beam turns 15 degrees in a tenth of a second at most, even when it swings to a chair.
+- The beam turns 15 degrees in a tenth of a second at most, even in a swing.
+- A swing takes the shorter way, or goes clockwise if the two are equal. It ends a sweep or a check,
+  and replaces any unfinished turn or swing.
+- `0` swings to the followed guest, by the notebook as of the key press. Of the directions that are
+  nearest to a place where they could be, it takes the one that lights the most of those places.
+  Ties go to the shortest turn, and then clockwise.
+- That swing doesn't chase the guest or mark anything. The guest stays followed, and following
+  someone else, or nobody, doesn't change it. With nobody followed, `0` does nothing.
 - A sweep goes the way that the beam last turned, and clockwise at first. A check's turns don't
   count.
 - The clock stops while the terminal is smaller than 80 by 24. Checks, doubts and results go by that
@@ -60,10 +70,11 @@
 - After a check, a beam that was sweeping sweeps on. Any other stays still, and drops its unfinished
   turn or swing.
 - During a check, `Tab` ends it, `Space` ends it and holds the beam still, and `←`, `→` and `1` to
-  `8` end it and do their usual jobs. Following a guest leaves it running.
+  `8` end it and do their usual jobs. So does `0`, if a guest is followed. Following a guest leaves
+  it running.
 - A check's result, or `nothing to check`, is in the room's title for two seconds, or until the next
   `Tab`. A check that's ended by a key or by the power's return has no result.
-- `Tab` works only in the dark, and not in a pause. The replay has no marks or results.
+- `Tab` and `0` work only in the dark, and not in a pause. The replay has no marks or results.
 - A guest can be named for only one chair, and an answer can't be submitted with a blank line.
 - `Backspace` erases the current line's name, and stays there. On a blank line, it moves to the line
   that was named most recently, of those that still have a name, and erases that. The brooch's line
