@@ -19,9 +19,26 @@ pub fn Steering.nudge(edit self, direction: Turn) {
   self = Steering { direction, motion: :turning(min(waiting + 1, max_nudges)) }
 }
 
-// Swings to a chair by the shorter way.
-pub fn Steering.aim(edit self, from: Heading, chair: Chair) {
-  to = beam.heading_to(chair)
+pub fn Steering.aim(edit self, from: Heading, chair: Chair) { @swing(from, beam.heading_to(chair)) }
+
+// Swings to a guest who could be on any tile of this cloud.
+pub fn Steering.find(edit self, from: Heading, cloud: Set<Tile>) {
+  @swing(from, best_heading(from, cloud))
+}
+
+// Of the headings that are nearest to a tile of the cloud, this lights the most of it. Ties go to
+// the shortest turn, and then clockwise.
+fn best_heading(from: Heading, cloud: Set<Tile>) -> Heading {
+  headings = Set.of(cloud.map(tile => beam.nearest_heading(tile)))
+  headings.keys().min_by(heading => {
+    unlit = cloud.count(tile => not beam.cone(heading).has(tile))
+    clockwise = (heading - from).floor_mod(heading_count)
+    (unlit, min(clockwise, heading_count - clockwise), clockwise)
+  }) else panic("a cloud always has its guest's true place")
+}
+
+// Swings by the shorter way.
+fn Steering.swing(edit self, from: Heading, to: Heading) {
   turn = turn_toward(from, to)
   if turn != :still { @direction = turn }
   @motion = :turning(((to - from) * turn.headings).floor_mod(heading_count))

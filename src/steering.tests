@@ -27,6 +27,36 @@ test "aiming reaches the chair by the shorter way" {
   expect beam.turned(from, distance) == beam.heading_to(chair) and distance.abs() <= 12
 }
 
+fn turns_to_find(from: Heading, cloud: [Tile]) -> Int {
+  var steering = Steering()
+  steering.find(from, Set.of(cloud))
+  distance_turned(steering, from)
+}
+
+test "finding a known place takes the shorter way, or goes clockwise if the two are equal" {
+  from = each(0..heading_count)
+  for tile in room.floor {
+    distance = turns_to_find(from, [tile])
+    expect beam.turned(from, distance) == beam.nearest_heading(tile) and -12 < distance <= 12
+  }
+}
+
+test "finding a guest who may have taken a step from their chair swings to that chair" {
+  (from, chair) = (each(0..heading_count), each(Chair.all))
+  expect beam.turned(from, turns_to_find(from, chair.tile.next_tiles())) == beam.heading_to(chair)
+}
+
+test "a cloud in two parts is found at the larger part, and not between them" {
+  expect turns_to_find(0, [Chair.north.tile, Chair.west.tile, Tile { x: -8, y: 0 }]) == -6
+}
+
+test "between equal parts of a cloud, finding takes the shortest turn, and then clockwise" {
+  (east, west) = (Chair.east.tile, Chair.west.tile)
+  cloud = each([east, west], [west, east])
+  (from, distance) = each((1, 5), (23, -5), (0, 6), (12, 6), (18, 0))
+  expect turns_to_find(from, cloud) == distance
+}
+
 test "a sweep goes on until it's toggled or nudged" {
   var steering = Steering()
   steering.nudge(:counterclockwise)
