@@ -167,6 +167,12 @@ pub fn App.toggle_check(edit self) {
   @checker.toggle(edit @steering, @followed, @round.tick)
 }
 
+// This goes by the notebook, since a swing to the guest's true place would give that away.
+pub fn App.find_followed(edit self) {
+  guest = @followed else return
+  @steering.find(@round.heading(), @round.notebook.cloud(guest))
+}
+
 pub fn App.finding(self) -> Finding? { @checker.finding(@round.tick) }
 
 // Does nothing until every line has a name.

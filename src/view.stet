@@ -49,6 +49,7 @@ fn dark_keys(edit app: App) {
   if ui.is_pressed(:right) { app.steering.nudge(:clockwise) }
   if ui.is_pressed(:char(' ')) { app.steering.toggle_sweep() }
   if ui.is_pressed(:tab) { app.toggle_check() }
+  if ui.is_pressed(:char('0')) { app.find_followed() }
   if pressed_chair() is some(chair) { app.steering.aim(app.round.heading(), chair) }
   if pressed_guest() is some(guest) { app.toggle_following(guest) }
   if is_letter_pressed('p') { app.stage = :paused }
