@@ -72,7 +72,8 @@ fn dark_parts(app: App) -> Parts {
       ("1-8", "aim"),
       ("Space", if app.steering.can_stop() { "stop " } else { "sweep" }),
       ("Tab", "check"),
-      ("a-f", "follow a guest"),
+      ("a-f", "follow"),
+      ("0", "find"),
       ("p", "pause"),
     ]),
   }

@@ -773,7 +773,7 @@ test "the briefing and the line of keys teach Tab, and Space stops a check" {
   expect player.screen().contains("Tab swings back")
   expect page_of(player.app).text(0, 20, 32) == "╰{"─".repeat(30)}╯"
   player.press("\r")
-  keys = "←→ turn  1-8 aim  Space sweep  Tab check  a-f follow a guest  p pause  q quit"
+  keys = "←→ turn  1-8 aim  Space sweep  Tab check  a-f follow  0 find  p pause  q quit"
   expect player.screen().lines()[23].trim() == keys
   player.press_at(14s, "2")
   player.press_at(14.7s, tab)
@@ -875,4 +875,13 @@ test "0 does nothing outside the dark" {
   before = copy player.app
   player.press("0")
   expect player.app == before
+}
+
+test "the line of keys teaches 0 in the dark alone, and fits in 80 columns" {
+  place = each(Place.briefing, :dark, :paused, :naming, :replay)
+  var player = player_at(place)
+  keys = player.screen().lines()[23].trim()
+  expect keys.ends_with("Tab check  a-f follow  0 find  p pause  q quit") == (place is :dark)
+  expect keys.contains("0 find") == (place is :dark)
+  expect keys.contains("a-f follow a guest") == (place is :paused | :replay)
 }
