@@ -5,7 +5,7 @@ import ./look { Sight }
 import ./room { Chair }
 import ./round { Round, Turn }
 
-type Key = tab | space | left | right | aim(Chair) | follow(Guest)
+type Key = tab | space | left | right | aim(Chair) | find | follow(Guest)
 
 fn press(edit app: App, key: Key) {
   match key {
@@ -14,6 +14,7 @@ fn press(edit app: App, key: Key) {
     :left => app.steering.nudge(:counterclockwise)
     :right => app.steering.nudge(:clockwise)
     :aim(chair) => app.steering.aim(app.round.heading(), chair)
+    :find => app.find_followed()
     :follow(guest) => app.toggle_following(guest)
   }
 }
@@ -22,12 +23,13 @@ fn press(edit app: App, key: Key) {
 fn random_keys(edit rng: random.Rng) -> List<Key> {
   var keys = List<Key>()
   while rng.chance(0.15) {
-    keys.push(match rng.below(12) {
+    keys.push(match rng.below(13) {
       0..=5 => :tab
       6..=7 => :space
       8 => :left
       9 => :right
       10 => :aim(Chair.all[rng.below(8)])
+      11 => :find
       else => :follow(Guest.all[rng.below(6)])
     })
   }
@@ -87,7 +89,32 @@ fn Model.turns_to(self, tile: Tile) -> Int {
   }) else panic("there are 24 directions")
 }
 
+// The turns to the guest's true place if the notebook knows them, and otherwise to its best guess.
+fn Model.turns_to_find(self, guest: Guest) -> Int {
+  places = room.floor.filter(tile => @now().notebook.could_be_at(guest, tile))
+  choices = places.map(tile => @turns_to(tile))
+  true_turns = @turns_to(@now().truth().place(guest))
+  if choices.all(turns => turns == true_turns) { return true_turns }
+
+  var best = 0, most_lit = 0
+  for distance in 0..=12 {
+    for turns in [distance, -distance] {
+      cone = beam.cone((@now().heading() + turns).floor_mod(24))
+      lit = places.count(tile => cone.has(tile))
+      if choices.has(turns) and lit > most_lit { (best, most_lit) = (turns, lit) }
+    }
+  }
+
+  best
+}
+
+fn Model.swing(edit self, turns: Int) {
+  if turns != 0 { @direction = turn_for(turns) }
+  (@is_sweeping, @turns_left) = (false, turns.abs())
+}
+
 fn Model.press(edit self, key: Key) {
+  if key is :find and @followed is none { return }
   if key is :follow(guest) {
     @followed = if @followed == guest { none } else { guest }
     return
@@ -107,11 +134,8 @@ fn Model.press(edit self, key: Key) {
       @turns_left = if direction == @direction and @turns_left > 0 { 2 } else { 1 }
       (@is_sweeping, @direction) = (false, direction)
     }
-    :aim(chair) => {
-      turns = @turns_to(chair.tile)
-      if turns != 0 { @direction = turn_for(turns) }
-      (@is_sweeping, @turns_left) = (false, turns.abs())
-    }
+    :aim(chair) => @swing(@turns_to(chair.tile))
+    :find => if @followed is some(guest) { @swing(@turns_to_find(guest)) }
     :follow(_) => {}
   }
 }
@@ -174,7 +198,7 @@ fn expect_as_model(seed: Int, evening: Evening) -> Set<Finding> {
 
     app.tick()
     model.tick()
-    expect app.round.heading() == model.now().heading()
+    expect app.round.heading() == model.now().heading() and app.round.look == model.now().look
     expect app.steering.mark() == model.mark and app.finding() == model.finding
     if app.finding() is some(finding) { findings.add(finding) }
   }
@@ -184,7 +208,7 @@ fn expect_as_model(seed: Int, evening: Evening) -> Set<Finding> {
   findings
 }
 
-test "checks go as the model's do, whatever the keys" (seed: Int, evening: Evening) {
+test "checks and swings go as the model's do, whatever the keys" (seed: Int, evening: Evening) {
   set_time_limit(120s)
   _ = expect_as_model(seed, evening)
 }
@@ -192,7 +216,9 @@ test "checks go as the model's do, whatever the keys" (seed: Int, evening: Eveni
 test "the model is compared on every kind of finding" {
   set_time_limit(120s)
   var findings = Set<Finding>()
-  for seed in 0..12 {
+
+  // Only about one game in thirty loses a figure, as those with the last two seeds do.
+  for seed in List.filled_by(12, seed => seed) + [61, 69] {
     findings.add_all(expect_as_model(seed, Evening.all[seed % 3]))
   }
 

@@ -291,7 +291,7 @@ type KeyNumber = Int where 0 <= it < dark_key_count
 type MoveTicks = Int where 0 <= it <= 24
 type Moves = List<Move> where it.size <= 10
 
-const dark_key_count = 15
+const dark_key_count = 17
 
 const keys_in_the_dark: [Str; dark_key_count] = [
   left,
@@ -305,8 +305,10 @@ const keys_in_the_dark: [Str; dark_key_count] = [
   "6",
   "7",
   "8",
+  "0",
   "a",
   "d",
+  "e0",
   "p",
   tab,
 ]
@@ -318,11 +320,15 @@ test "two evenings look the same until the beam tells them apart" (seed: u8, mov
   expect twins.look_the_same_after("\r")
   for move in moves {
     is_same = twins.look_the_same_after(keys_in_the_dark[move.key])
+
+    // A beam that went its own way would also change the look, and so end the test.
+    expect twins.one.app.round.heading() == twins.other.app.round.heading()
     if not twins.have_the_same_look() { return }
     expect is_same
     for _ in 0..move.ticks {
       twins.one.app.tick()
       twins.other.app.tick()
+      expect twins.one.app.round.heading() == twins.other.app.round.heading()
       if not twins.have_the_same_look() { return }
     }
   }
@@ -347,6 +353,22 @@ test "a check looks the same in two evenings until the beam tells them apart" {
   }
 
   expect has_checked
+}
+
+test "0 doesn't give away where a guest has gone unseen" {
+  var twins = Twins(each(0, 2))
+  expect twins.look_the_same_after("\r ")
+  while twins.one.app.round.time_left() > 2s {
+    twins.one.app.tick()
+    twins.other.app.tick()
+  }
+
+  (one, other) = (twins.one.app.round.truth(), twins.other.app.round.truth())
+  guest = Guest.all.first_where(guest => one.place(guest).distance_to(other.place(guest)) > 5)
+    else panic("nobody is far from their twin")
+  expect twins.look_the_same_after("{guest.initial}0")
+  for _ in 0..12 { expect twins.look_the_same_after("") }
+  expect not twins.one.app.steering.can_stop()
 }
 
 test "pressing a chair's number twice doesn't reverse the next sweep" {
