@@ -169,6 +169,25 @@ pub fn App.toggle_check(edit self) {
 
 // This goes by the notebook, since a swing to the guest's true place would give that away.
 pub fn App.find_followed(edit self) {
+  // It only steers, so the beam turns and faces gather light at each tick just as they always do.
+  claim identical(self, App { ..old self, steering: @steering })
+  claim if @followed is none { identical(self, old self) }
+
+  // It ends any check, and swings toward a place where the guest could be.
+  claim if @followed is some(guest) {
+    @steering.mark() is none and any tile in @round.notebook.cloud(guest) {
+      @steering.is_bound_for(@round.heading(), beam.nearest_heading(tile))
+    }
+  }
+
+  // When the notebook knows which way the guest is, it swings to where they really are.
+  claim if @followed is some(guest) {
+    to = beam.nearest_heading(@round.truth().place(guest))
+    if (every tile in @round.notebook.cloud(guest) { beam.nearest_heading(tile) == to }) {
+      @steering.is_bound_for(@round.heading(), to)
+    }
+  }
+
   guest = @followed else return
   @steering.find(@round.heading(), @round.notebook.cloud(guest))
 }
@@ -230,5 +249,15 @@ pub fn check_alike(take one: App, take other: App) -> ProofOnly<Bool> {
   spec were_alike = differ_only_in_secret(one, other)
   one.toggle_check()
   other.toggle_check()
+  proof_only(if were_alike { differ_only_in_secret(one, other) })
+}
+
+// So does 0.
+pub fn find_alike(take one: App, take other: App) -> ProofOnly<Bool> {
+  claim result
+
+  spec were_alike = differ_only_in_secret(one, other)
+  one.find_followed()
+  other.find_followed()
   proof_only(if were_alike { differ_only_in_secret(one, other) })
 }

@@ -23,12 +23,16 @@ pub fn Steering.aim(edit self, from: Heading, chair: Chair) { @swing(from, beam.
 
 // Swings to a guest who could be on any tile of this cloud.
 pub fn Steering.find(edit self, from: Heading, cloud: Set<Tile>) {
+  claim any tile in cloud { @is_bound_for(from, beam.nearest_heading(tile)) }
+
   @swing(from, best_heading(from, cloud))
 }
 
 // Of the headings that are nearest to a tile of the cloud, this lights the most of it. Ties go to
 // the shortest turn, and then clockwise.
 fn best_heading(from: Heading, cloud: Set<Tile>) -> Heading {
+  claim any tile in cloud { result == beam.nearest_heading(tile) }
+
   headings = Set.of(cloud.map(tile => beam.nearest_heading(tile)))
   headings.keys().min_by(heading => {
     unlit = cloud.count(tile => not beam.cone(heading).has(tile))
@@ -39,9 +43,18 @@ fn best_heading(from: Heading, cloud: Set<Tile>) -> Heading {
 
 // Swings by the shorter way.
 fn Steering.swing(edit self, from: Heading, to: Heading) {
+  claim @is_bound_for(from, to)
+
   turn = turn_toward(from, to)
   if turn != :still { @direction = turn }
   @motion = :turning(((to - from) * turn.headings).floor_mod(heading_count))
+}
+
+// Whether the turns that are left take the beam to `to` by the shorter way, and stop there.
+pub spec fn Steering.is_bound_for(self, from: Heading, to: Heading) -> Bool {
+  @motion is :turning(left)
+    and beam.turned(from, left * @direction.headings) == to
+    and -heading_count / 2 < left * @direction.headings <= heading_count / 2
 }
 
 // The first turn of the shorter way.
@@ -80,6 +93,13 @@ pub fn Steering.next_turn(edit self, from: Heading) -> Turn {
   claim @mark() == old @mark()
   claim if @mark() is some(mark) and beam.is_beside(from, beam.nearest_heading(mark)) {
     beam.turned(from, result.headings) == beam.nearest_heading(mark)
+  }
+
+  // A swing keeps to its heading, and the beam is still just when it's there.
+  claim every to: Heading {
+    if (old self).is_bound_for(from, to) {
+      @is_bound_for(beam.turned(from, result.headings), to) and (result == :still) == (from == to)
+    }
   }
 
   if @mark() is some(mark) { return turn_toward(from, beam.nearest_heading(mark)) }
