@@ -23,6 +23,9 @@ replay look alike.
   the end, as the battery fades, and all that time the other paths are mixing.
 - **Watch the walkers.** Make out a face away from its chair, and you also see whether they hold the
   brooch, `◆`.
+- **Find a guest with `0`.** Follow them with `a` to `f`, and `0` swings the beam to them, as `1` to
+  `8` do for chairs. It stops there, and doesn't chase them. It only knows what the notebook does,
+  so once their letter has spread, it aims where it lights the most of their places, and may miss.
 - **Check a figure with `Tab`.** The beam swings back to the latest doubt of the last second: a
   huddle, a `??`, or a walker who could be the thief, while several guests could. It marks the tile,
   stays with the figure until the doubt is settled, and sweeps on if it was sweeping. The room's
@@ -36,7 +39,7 @@ walked farther than that before the beam gets back is lost.
 | When | Keys |
 |-|-|
 | Before | `←` `→` choose how many guests walk at once, and `Enter` begins |
-| In the dark | `←` `→` turn, `1` to `8` swing to a chair, `Space` starts or stops a sweep, `Tab` starts or ends a check, `a` to `f` show one guest's places alone, and `p` pauses |
+| In the dark | `←` `→` turn, `1` to `8` swing to a chair, `Space` starts or stops a sweep, `Tab` starts or ends a check, `a` to `f` follow a guest and show their places alone, `0` swings to that guest, and `p` pauses |
 | Naming | `a` to `f` name a guest, `↑` `↓` or `1` to `8` choose a line, `Backspace` erases the line's name, or the latest one if the line is blank, and `Enter` submits |
 | The replay | `Space` pauses, `←` `→` step, `a` to `f` follow a guest, and `n` starts a new case |
 
@@ -67,6 +70,11 @@ For every seed, and however the beam is moved:
 - **A check keeps its figure.** Once a guest is lit on the marked tile, each tick leaves them lit,
   so long as nobody else is within two tiles. They also stay marked, until the check names them or
   the power returns. This needs the beam to be wide enough, which the build tries for every tile.
+- **`0` gives nothing away.** It does the same in two games that you can't tell apart. With nobody
+  followed it changes nothing. Otherwise it only changes the steering: it ends any sweep or check,
+  and sets a swing by the shorter way to the direction that's nearest one of the guest's possible
+  places. If those all have the same nearest direction, that's the one for their true place. Which
+  direction is nearest a place, and which is picked when there are several, is only tested.
 - **Nobody jumps.** Each guest moves at most one tile at a time, and never onto the table. The
   brooch never changes hands.
 - **Everyone ends in a chair.** When the power returns, each guest is in exactly one chair, and no
@@ -105,6 +113,8 @@ out a crash or an endless loop.
   when the check ends, what the beam does afterwards, and how the mark and the result are shown.
   Whole games with random keys are compared with a plain model of those rules, apart from the
   drawing, which is read back from examples.
+- **The rest of `0`:** its best guess, which keys replace its swing, and the way that the next sweep
+  goes. The same games and model cover these.
 - **The notebook's further deductions,** such as naming a silhouette by elimination, and that the
   roll call places everyone. It reasons about one tile at a time, so you can sometimes work out more
   than it does.
