@@ -1,0 +1,40 @@
+# Reviews
+
+## 2027-01-09, of 0702ae7
+One small bug. I saw no crash, no wrong verdict, and nothing given away.
+
+**What I tried.** On a real terminal: whole rounds with no keys, with 100 random keys a second, with
+`0` held down and at 400 by 110; resizing down to 1 by 1, Ctrl-Z, a paste, `NO_COLOR`, no terminal,
+and the largest, smallest and malformed seeds; changing and erasing names, `Enter` twice, and
+stepping past both ends of the replay. In tests that aren't committed: 6,000 parties, for shared
+chairs, too many walkers and a thief who's hardly up; and 300 sweeping rounds over the three
+evenings, with 4,168 checks and 32,400 trial presses of `0`, compared with the true places.
+
+The examples use a seed's first Dinner party, and times are seconds since `Enter`.
+
+### Bugs
+1. **A swing that never moved the beam reverses the next sweep.** This is minor, and needs two keys
+   within one tenth of a second.
+   - Input: `--seed 7`, `8` and then `1` at 0.0, and `Space` at 1.0. `b` `0` `d` `0` in place of
+     `8` `1` does the same.
+   - Right: the beam is at 15 degrees at 1.1. It stayed at 0 for the whole first second, and
+     NOTES.md says "A sweep goes the way that the beam last turned, and clockwise at first."
+   - Seen: it's at 345, sweeping counterclockwise.
+
+### For the owner to decide
+1. **Should `0` swing away from a guest who's in the beam?** This bears on the open question in
+   NOTES.md. With `--seed 7` and `Space` at 0.0, the beam is at 285 at 4.3, right on Ada, who shows
+   as `AB?`. `a` and `0` then swing it to 315, where there's nobody, and the light on her face is
+   lost. The ticket says that it stays still if it already points that way. The guess counts a bare
+   dark tile the same as a lit figure who could be her. Of the 32,400 presses, 5,047 chose a
+   direction that didn't light the guest's place, and in 968 of those the guest was lit at the press.
+   It could prefer such a figure without giving anything away.
+2. **Should a check give up on a guest who's only two tiles from the mark?** It does if they're just
+   outside the beam. With `--seed 5`, `Space` at 0.0 and `Tab` at 7.9 mark Cora's tile, (3, -7). At
+   8.4 the check is lost, with Cora at (1, -7). That was 12 of 4,053 checks of a single figure. It
+   follows NOTES.md, but README.md left out "in the beam".
+3. **Should a check for a followed guest end on someone else with no warning?** With `--seed 7`,
+   `Space` at 0.0, and `a` and `Tab` at 4.8, the mark is on Ada until she steps at 6.0. It then
+   passes to Basil, who's sitting beside her, and the title is `Dining room: Basil`. README.md gives
+   this limit, and the notebook stays right. With nobody followed, 164 of the 4,053 checks ended on
+   a guest other than the one who was marked.
