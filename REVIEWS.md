@@ -27,14 +27,14 @@ The examples use a seed's first Dinner party, and times are seconds since `Enter
    as `AB?`. `a` and `0` then swing it to 315, where there's nobody, and the light on her face is
    lost. The ticket says that it stays still if it already points that way. The guess counts a bare
    dark tile the same as a lit figure who could be her. Of the 32,400 presses, 5,047 chose a
-   direction that didn't light the guest's place, and in 968 of those the guest was lit at the press.
-   It could prefer such a figure without giving anything away.
+   direction that didn't light the guest's place, and in 968 of those the guest was lit at the
+   press. It could prefer such a figure without giving anything away.
 2. **Should a check give up on a guest who's only two tiles from the mark?** It does if they're just
    outside the beam. With `--seed 5`, `Space` at 0.0 and `Tab` at 7.9 mark Cora's tile, (3, -7). At
    8.4 the check is lost, with Cora at (1, -7). That was 12 of 4,053 checks of a single figure. It
    follows NOTES.md, but README.md left out "in the beam".
 3. **Should a check for a followed guest end on someone else with no warning?** With `--seed 7`,
-   `Space` at 0.0, and `a` and `Tab` at 4.8, the mark is on Ada until she steps at 6.0. It then
+   `Space` at 0.0, and `a` and `Tab` at 4.8, the mark reaches Ada at 5.3. When she steps at 6.0, it
    passes to Basil, who's sitting beside her, and the title is `Dining room: Basil`. README.md gives
    this limit, and the notebook stays right. With nobody followed, 164 of the 4,053 checks ended on
    a guest other than the one who was marked.
