@@ -32,9 +32,10 @@ replay look alike.
   title gives the result. If you're following a guest, it only picks a figure that could be them.
   `Tab` again, or any key that steers the beam, ends the check.
 
-The mark goes to the nearest figure within two tiles, so among close figures it may pass to someone
-else, and the result is then about them. The notebook takes no account of the mark. A guest who has
-walked farther than that before the beam gets back is lost.
+When the marked tile turns out to be empty, the mark goes to the nearest figure in the beam, two
+tiles away at most. So among close figures it may pass to someone else, and the result is then about
+them. The notebook takes no account of the mark. A guest who has walked farther than that before the
+beam gets back, or just out of its light, is lost.
 
 | When | Keys |
 |-|-|
@@ -46,59 +47,68 @@ walked farther than that before the beam gets back is lost.
 `q` quits at any time. A capital does just what its small letter does.
 
 ## What's proved
-For every seed, and however the beam is moved:
-- **The notebook is never wrong.** It never rules out a guest's true place, and never clears the
-  real thief.
-- **It knows only what the beam showed.** At the roll call and at each tick, it keeps every story
-  that fits the looks and the guests' speed, and not just the true one. A tick's entry follows from
-  the last one, the time and your own beam's look, and from nothing else.
-- **It keeps up.** With each step, a guest's possible places grow by exactly one step's walk. A look
-  never adds to them, and removes each place where it saw nobody, or someone else's face. A face
-  leaves its guest on that tile alone. Empty hands clear a guest for good, and the brooch clears
-  all the others.
-- **The beam never lies.** What it reports is true, and is about the lit tiles only. It reports a
-  face exactly when that has gathered enough light without a break, and the hands too if the guest
-  is out of a chair. It turns by at most one heading in a tick.
-- **The screen gives nothing away before the verdict.** Two games with the same time, heading, look,
-  notebook and choices of yours are drawn the same, colors and all, whatever their guests are really
-  doing. With each tick they stay that way, if the beam shows the same and the same chairs end up
-  taken. A look includes the gauge on each silhouette.
-- **A check gives nothing away.** `Tab`, and each tick of a check, do the same in two games that you
-  can't tell apart. `Tab` itself changes neither the notebook nor the look. A guest whom a check
-  settles on is really in the beam, within two tiles of the mark, and any hands that it finds are
-  true. Passing that result on to the title is only tested.
-- **A check keeps its figure.** Once a guest is lit on the marked tile, each tick leaves them lit,
-  so long as nobody else is within two tiles. They also stay marked, until the check names them or
-  the power returns. This needs the beam to be wide enough, which the build tries for every tile.
-- **`0` gives nothing away.** It does the same in two games that you can't tell apart. With nobody
-  followed it changes nothing. Otherwise it only changes the steering: it ends any sweep or check,
-  and sets a swing by the shorter way to the direction that's nearest one of the guest's possible
-  places. If those all have the same nearest direction, that's the one for their true place. Which
-  direction is nearest a place, and which is picked when there are several, is only tested.
+These hold for every seed, however the beam is moved. A *tick* is a tenth of a second, and a *look*
+is all that the beam shows in one tick, including the gauge on each silhouette. The *roll call* is
+the opening look at each chair. Two games are *alike* if they have the same time, beam direction,
+look, notebook and choices of yours, whatever their guests are really doing.
+
+**The guests**
 - **Nobody jumps.** Each guest moves at most one tile at a time, and never onto the table. The
   brooch never changes hands.
 - **Everyone ends in a chair.** When the power returns, each guest is in exactly one chair, and no
   two share one.
 - **A seed's cases are fixed.** The seating, the thief and every walk follow from the seed, the
-  evening and the number of new cases. Asking for a new case adds one to that number and keeps the
-  evening. Choosing an evening and playing change neither the number nor the seed. That the keys ask
-  for just these things, and that the cases differ from each other, is only tested.
-- **Erasing takes one name, and writes none.** It takes the current line's if that has one, and
-  otherwise moves to a line that has. If every line is blank, it changes nothing. That it picks the
-  most recent name is only tested.
+  evening and the number of new cases. Only asking for a new case changes that number: it adds one,
+  and keeps the evening. That the cases differ from each other is only tested.
+
+**The beam and the notebook**
+- **The beam never lies.** What it shows is true, and is about the lit tiles only. It shows a face
+  exactly when that has had enough light without a break, and the hands too if the guest is out of a
+  chair. It turns by 15 degrees in a tick at most.
+- **The notebook is never wrong.** It never rules out a guest's true place, and never clears the
+  real thief.
+- **It knows only what the beam showed.** It rules out nothing that fits the roll call, your looks
+  and the guests' speed. What it writes at each tick depends only on what it had before, the time
+  and that tick's look.
+- **It keeps up.** Each time that the guests can step, their possible places grow by exactly one
+  step's walk. A look never adds a place, and removes those where it shows nobody, or someone else's
+  face. Seeing a guest's face rules out all their other places. Empty hands clear a guest for good,
+  and the brooch clears all the others.
+
+**No secrets are given away before the verdict**
+- **By the screen.** Games that are alike are drawn the same, colors and all. They stay alike for as
+  long as the beam shows the same in both, and the same chairs end up taken.
+- **By `Tab` or `0`.** Each does the same in games that are alike, and a check goes on the same way
+  while they stay alike. Pressing either key changes neither the notebook nor the look.
+
+**`Tab` and `0`**
+- **A check names only a guest who's there.** They're really in the beam, within two tiles of the
+  mark, and anything that it says about their hands is true. They may not be the figure that `Tab`
+  first marked.
+- **A check keeps its figure.** Once the beam shows a guest on the marked tile, they stay lit and
+  marked, so long as nobody else comes within two tiles. That lasts until the check names them, you
+  end it or the power returns. The beam has to be wide enough, which the build tries for every tile.
+- **`0` swings toward a place where the guest could be.** It ends any sweep or check, and sets a
+  swing by the shorter way. The beam has 24 directions. If the same one is nearest to all the
+  guest's possible places, `0` takes that one. Otherwise it can miss them, even if they're in the
+  beam already. With nobody followed, it changes nothing.
+
+**The answer and the replay**
+- **Erasing takes one name, and writes none.** It takes the current line's name. If that line is
+  blank, it moves to one that has a name and takes that. If every line is blank, it changes nothing.
+  That it picks the most recent name is only tested.
 - **Marking is fair.** The answer that's marked is the one that you submitted. A line is marked
-  right exactly when it's true of the seating, and the score counts just those lines. That the
-  verdict's page marks against the final seating, and not an earlier one, is only tested.
-- **The replay's film is the round that you played.** Each tick adds a copy of the round to it, and
-  watching never changes it. A guest's footprints are the places that the film has for that guest.
+  right exactly when it's true, and the score counts just those lines. That the verdict's page marks
+  against the final seating, and not an earlier one, is only tested.
+- **The replay is of the round that you played.** Every tick is recorded, and watching never changes
+  the record. A guest's footprints are places where that guest really was.
 
-The build also refuses any code in the notebook, the keys or the screens before the verdict that
-asks the round for the guests' true places, makes a replay of it, or calls any of its methods but
-those for the heading, the battery and the time left. Nor can they read the seed.
+**Where the proofs stop.** They don't show that each key calls for the right action, or that a
+screen draws the right thing, such as a check's result in the title. Those are tested, as listed
+below. Nor do they rule out a crash or an endless loop.
 
-The proofs stop at the values that the screens are given. They say that a screen can't depend on a
-secret, but not that it draws the right thing. They cover the calls that return, so they don't rule
-out a crash or an endless loop.
+As a further guard, the build refuses code in the notebook, the keys or the screens before the
+verdict that directly asks for the guests' true places or the seed, or makes a replay.
 
 ## What's only tested
 - **What the screens draw.** Tests read whole games back from the screen, cell by cell. They compare
@@ -113,8 +123,8 @@ out a crash or an endless loop.
   when the check ends, what the beam does afterwards, and how the mark and the result are shown.
   Whole games with random keys are compared with a plain model of those rules, apart from the
   drawing, which is read back from examples.
-- **The rest of `0`:** its best guess, which keys replace its swing, and the way that the next sweep
-  goes. The same games and model cover these.
+- **The rest of `0`:** which direction is nearest a place, its best guess, which keys replace its
+  swing, and the way that the next sweep goes. The same games and model cover these.
 - **The notebook's further deductions,** such as naming a silhouette by elimination, and that the
   roll call places everyone. It reasons about one tile at a time, so you can sometimes work out more
   than it does.
