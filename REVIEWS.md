@@ -38,3 +38,42 @@ The examples use a seed's first Dinner party, and times are seconds since `Enter
    passes to Basil, who's sitting beside her, and the title is `Dining room: Basil`. README.md gives
    this limit, and the notebook stays right. With nobody followed, 164 of the 4,053 checks ended on
    a guest other than the one who was marked.
+
+## 2027-01-09, a second review, of 7e7786c
+One more small bug. I saw no crash and no wrong verdict. The code is the same as in the review above,
+so its bug and its questions still stand.
+
+**What I tried.** On a real terminal: four signals and closing the terminal in mid-round, odd values
+of `TERM`, a size of 0 by 0, a slow line, 600 new cases in one run, the last two seconds of the dark,
+and 6,908 keys in bursts on the naming screen, compared with a model written from NOTES.md. In tests
+that aren't committed: 9,000 parties, for a thief whose brooch could never be seen and for guests on
+laps, with none of either; where each `??` is drawn in 60 sweeping rounds; 2,243 checks, for one
+that doesn't end, of which the longest stayed 7.8 seconds with a huddle; and 1,500 rounds, for what
+the notebook learns as the power returns.
+
+The examples use a seed's first Dinner party, and times are seconds since `Enter`.
+
+### Bugs
+1. **"Could be" gives away a face that the player was never shown.** This is minor, and helps the
+   player. It needs a face that's one tenth of a second short when the power returns.
+   - Input: `--seed 7`, `Space` at 0.0, and `8` at any time from 51.3 to 52.6.
+   - Right: chair 8 could be `ABCDEF`, or else the player is shown Cora's face before being asked.
+     The last caption in the dark is `ABCDEF?`, and no face is drawn in the whole blackout. SPEC.md
+     says that the notebook "uses only what the beam revealed". NOTES.md says so in rule 2, and that
+     the guests hide behind their menus when the power returns.
+   - Seen: the naming screen has `··C···` for chair 8, which is true, and rules Cora out of chairs 1
+     to 4. This happened in 43 of 1,200 sweeping rounds that ended with a swing to a random chair.
+
+### For the owner to decide
+1. **Should keys that were meant for the dark write names?** The naming screen takes keys at once,
+   and a player is busiest just then. With `--seed 7`, `a` `0` `3` `b` `0` just after 54.0 put Ada
+   in chair 1 and Basil in chair 3, and the next question is about chair 4. Neither line is asked
+   about again, though "Could be" rules Basil out of chair 3 if the beam was sweeping. The names are
+   shown, and can be erased.
+2. **Should a `??` keep off empty chairs, and away from other figures?** Both examples have `Space`
+   at 0.0, and follow NOTES.md.
+   - With `--seed 7` at 48.6, chair 3 is lit and empty, but is drawn as `??`, for the figure below
+     it. Six seconds later, that's how the naming screen draws a chair that's taken.
+   - With `--seed 3` at 10.4, the `??` for the figure at (6, 6) also touches Felix at (7, 5), whom
+     the notebook has named. With no colors, he looks as doubtful as the others. That's rare: 19 of
+     6,588 drawings of a named silhouette.
