@@ -1,6 +1,6 @@
 // These play the game by its keys, in a Session, which runs the view with no terminal.
 import ./app { hosting }
-import ./games { page_of, room_of, title_of }
+import ./games { caption_of, page_of, room_of, title_of }
 import ./guests { Scene }
 import ./party { Party, planned, twin_of }
 import ./replay { Replay }
@@ -906,4 +906,25 @@ test "the line of keys teaches 0 in the dark alone, and fits in 80 columns" {
   expect keys.ends_with("Tab check  a-f follow  0 find  p pause  q quit") == (place is :dark)
   expect keys.contains("0 find") == (place is :dark)
   expect keys.contains("a-f follow a guest") == (place is :paused | :replay)
+}
+
+// What the naming screen's "Could be" column has for a chair.
+fn Player.could_be(edit self, chair: Chair) -> Text {
+  (_, some(rest)) = @screen().cut_text("Chair {chair.number} ") else panic("it isn't asked about")
+  rest.cut(' ').0
+}
+
+test "a face that's made out as the power returns is shown for a second" {
+  var player = sweeping_until(52s, "8")
+  player.play_until(53.9s)
+  expect caption_of(player.app).contains("ABCDEF?")
+  for _ in 0..10 {
+    player.wait(round.tick_time)
+    expect room_of(player.app).picture(Chair.northwest.tile) == "Co"
+    expect caption_of(player.app) == "It's Cora."
+    expect player.screen().lines()[0].contains("The power is coming back…")
+  }
+
+  player.wait(round.tick_time)
+  expect player.could_be(:northwest) == "··C···" and player.could_be(:north) == "AB·DEF"
 }
