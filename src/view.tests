@@ -11,6 +11,7 @@ import ./round { story_of }
 const left = "\x1b[D"
 const right = "\x1b[C"
 const up = "\x1b[A"
+const down = "\x1b[B"
 const backspace = "\x7f"
 const tab = "\t"
 
@@ -396,7 +397,7 @@ test "a key that terminals send in two ways does the same in both" {
     (false, left, "\x1bOD"),
     (false, right, "\x1bOC"),
     (true, up, "\x1bOA"),
-    (true, "\x1b[B", "\x1bOB"),
+    (true, down, "\x1bOB"),
     (true, "\r", "\x1bOM"),
     (true, backspace, "\x08"),
   )
@@ -990,4 +991,31 @@ test "the notebook knows just what the screen showed, all through a blackout" {
   expect_as_onlooker(seed, List.filled_by(45, i => {
     Move { key: (5 * i + seed) % dark_key_count, ticks: 12 }
   }))
+}
+
+test "keys that were meant for the dark write no names" {
+  var player = sweeping_until(53.9s, "")
+  last_look = player.frame_after("").runs()
+  for tenth in 1..=9 {
+    player.wait(round.tick_time)
+    if tenth == 1 { player.press("a03b0") }
+    if tenth == 9 { player.press("pn" + tab + " " + down + "\r") }
+    expect player.frame().runs() == last_look and player.degrees_at(54s) == 180
+  }
+
+  player.wait(round.tick_time)
+  expect player.form() == "▶_______" and caption_of(player.app).starts_with("Who is in chair 1?")
+  player.session.advance(1ms)
+  player.press("a")
+  expect player.form() == "A▶______"
+}
+
+test "keys that are still waiting when the naming screen is due write no names" {
+  var player = sweeping_until(53.9s, "")
+  while not player.screen().contains("Who sits where?") {
+    player.session.send_keys("a3")
+    player.session.advance(round.tick_time)
+  }
+
+  expect player.form() == "▶_______"
 }
