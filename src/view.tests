@@ -1019,3 +1019,33 @@ test "keys that are still waiting when the naming screen is due write no names" 
 
   expect player.form() == "▶_______"
 }
+
+const naming_keys_too: [Str; 8] = [up, down, backspace, "\r", "b", "F", "n", "abcdefa\r"]
+
+// A key of the dark or of the naming screen, the tenth of a second after 54.0 in which it's
+// pressed, and whether the game is too busy to handle it before the next.
+data LateKey { key: LateKeyNumber, tenth: Tenth, is_left_waiting: Bool }
+type LateKeyNumber = Int where 0 <= it < dark_key_count + 8
+type Tenth = Int where 0 <= it <= 9
+
+test "no keys in the second before the naming screen change anything, then or later" (
+  seed: u8,
+  keys: List<LateKey>,
+) {
+  set_time_limit(120s)
+  var player = Player(seed)
+  player.press(" ")
+  player.play_until(53.9s)
+  player.wait(round.tick_time)
+  var idle = copy player
+  for tenth in 0..=11 {
+    for late in keys.filter(each_key => each_key.tenth == tenth) {
+      player.session.send_keys((keys_in_the_dark[..] + naming_keys_too[..])[late.key])
+      if not late.is_left_waiting { expect player.frame().runs() == idle.frame().runs() }
+    }
+
+    expect player.frame_after("").runs() == idle.frame_after("").runs()
+  }
+
+  expect player.app == idle.app and player.form() == "▶_______"
+}
