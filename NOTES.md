@@ -9,8 +9,9 @@
 
 ## Rules that must always hold
 1. The notebook never rules out the place where a guest really is, and never clears the real thief.
-2. The notebook knows only what the beam showed and how fast the guests walk. Until the player has
-   answered, the screen gives nothing else away, apart from which chairs are taken at the end.
+2. The notebook knows only what the beam showed on the screen, and how fast the guests walk. Until
+   the player has answered, the screen gives nothing else away, apart from which chairs are taken at
+   the end.
 3. The beam never lies. It shows a silhouette at once, and a face only after resting on it.
 4. Guests never jump, walk through the table or turn into one another.
 5. When the power returns, every guest is in exactly one chair, and no two share one.
@@ -24,11 +25,16 @@
     never loses them, so long as nobody else comes within two tiles.
 12. `0` never turns the beam faster than the other keys do, and faces take as long as ever.
 13. A case that's played without `0` isn't affected by it in any way.
+14. No key that's pressed before the naming screen appears writes a name or chooses a line there.
 
 ## Other rules that a player would notice
 - A round opens with a roll call. Before the clock starts, the beam shows the face in each chair.
-- When the power returns, the guests hide behind their menus. The player sees which chairs are
-  taken, and the notebook isn't told even that.
+- The last look, from 54.0 to 55.0, has the room, the notebook and the caption as the beam shows them
+  at 54.0. `The power is coming back…` replaces the countdown and the battery, the title is
+  `Dining room`, and nothing is marked. Nobody moves, the beam doesn't turn, and no face gains light.
+  It isn't in the replay, which ends at 54.0.
+- On the naming screen, the guests hide behind their menus. The player sees which chairs are taken,
+  and the notebook isn't told even that.
 - The brooch shows when the thief's face is made out while they're away from a chair, and the player
   also names the thief.
 - The gauge beside a silhouette is part of what the beam shows. It follows a guest who steps within
@@ -54,8 +60,8 @@
   someone else, or nobody, doesn't change it. With nobody followed, `0` does nothing.
 - A sweep goes the way that the beam last turned, and clockwise at first. A check's turns don't
   count.
-- The clock stops while the terminal is smaller than 80 by 24. Checks, doubts and results go by that
-  clock, so they freeze then, and in a pause.
+- The clock stops while the terminal is smaller than 80 by 24. Checks, doubts, results and the last
+  look go by that clock, so they freeze then, and in a pause.
 - A doubt is a lit tile that shows a huddle, a silhouette that could be several guests, or a
   silhouette out of a chair who could have the brooch while several guests could. It's remembered
   for 1.0 seconds after it was last shown, inclusive, or until its tile is lit and shows no doubt.

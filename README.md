@@ -2,8 +2,8 @@
 
 A game for the terminal. The lights have failed, and six dinner guests are creeping between eight
 chairs, one of them with the stolen brooch. You're on the table with a flashlight. In 54 seconds the
-power returns, and you have to say who sits where, and who the thief is. A replay then shows what
-really happened.
+power returns. After a last look, you have to say who sits where, and who the thief is. A replay then
+shows what really happened.
 
     stet build
     tmp/main             # or tmp/main --seed 7, to get the same cases each time
@@ -37,10 +37,15 @@ tiles away at most. So among close figures it may pass to someone else, and the 
 them. The notebook takes no account of the mark. A guest who has walked farther than that before the
 beam gets back, or just out of its light, is lost.
 
+When the time is up, the beam's last look stays on the screen for a second, and keys are ignored. The
+naming screen then takes keys as soon as the game has drawn it. So a key that was meant for the dark,
+but is more than a second late, does write a name, which `Backspace` erases.
+
 | When | Keys |
 |-|-|
 | Before | `←` `→` choose how many guests walk at once, and `Enter` begins |
 | In the dark | `←` `→` turn, `1` to `8` swing to a chair, `Space` starts or stops a sweep, `Tab` starts or ends a check, `a` to `f` follow a guest and show their places alone, `0` swings to that guest, and `p` pauses |
+| The last look | Only `q` |
 | Naming | `a` to `f` name a guest, `↑` `↓` or `1` to `8` choose a line, `Backspace` erases the line's name, or the latest one if the line is blank, and `Enter` submits |
 | The replay | `Space` pauses, `←` `→` step, `a` to `f` follow a guest, and `n` starts a new case |
 
@@ -70,6 +75,9 @@ look, notebook and choices of yours, whatever their guests are really doing.
 - **It knows only what the beam showed.** It rules out nothing that fits the roll call, your looks
   and the guests' speed. What it writes at each tick depends only on what it had before, the time
   and that tick's look.
+- **The last look comes before the questions.** The game stays at the final look for ten ticks, in
+  which the guests, the beam and the notebook don't change. That each look reaches the screen is
+  only tested.
 - **It keeps up.** Each time that the guests can step, their possible places grow by exactly one
   step's walk. A look never adds a place, and removes those where it shows nobody, or someone else's
   face. Seeing a guest's face rules out all their other places. Empty hands clear a guest for good,
@@ -118,7 +126,10 @@ verdict that directly asks for the guests' true places or the seed, or makes a r
   that each guest has their own, and that no text is the color of its background.
 - **The keys and the timer,** including that they give nothing away. Two evenings that begin with
   the same seating are played with the same keys, and have to look the same until the beam tells
-  them apart.
+  them apart. Random keys in the last look have to change nothing, even if they're still waiting when
+  the naming screen is due.
+- **That the notebook learns nothing unseen.** An onlooker keeps a notebook from the screen alone, and
+  the game's has to be the same after every tick.
 - **The rest of a check:** what counts as a doubt, how long it's remembered, which one is marked,
   when the check ends, what the beam does afterwards, and how the mark and the result are shown.
   Whole games with random keys are compared with a plain model of those rules, apart from the

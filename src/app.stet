@@ -19,7 +19,16 @@ pub table Evening | title: Str     | max_walkers: Walkers {
   pandemonium     | "Pandemonium"  | 6
 }
 
-pub type Stage = briefing | dark | paused | naming(Answer) | verdict(Answer, Replay)
+// The round's final look stays on the screen for a second, since the notebook has learned from it.
+const last_look_ticks = 10
+
+pub type Stage =
+  | briefing
+  | dark
+  | paused
+  | last_look(ticks_left: Size)
+  | naming(Answer)
+  | verdict(Answer, Replay)
 
 pub type App {
   // The seed stays private, since the whole case follows from it.
@@ -76,12 +85,17 @@ pub fn App.start(edit self) {
 }
 
 pub fn App.tick(edit self) {
-  // The player is asked just when the power returns, about the chairs that are taken then.
+  // Each new look comes in a stage that shows it, and the last one stays for ten ticks.
   claim if old @stage is :dark {
-    if @round.is_over() {
-      @stage is :naming(answer) and identical(answer, Answer(@round.truth()))
+    if @round.is_over() { @stage is :last_look(10) } else { @stage is :dark }
+  }
+
+  // The player is asked just when that's over, about the chairs that are taken then.
+  claim if old @stage is :last_look(had) {
+    if had > 1 {
+      @stage is :last_look(has) and has == had - 1
     } else {
-      @stage is :dark
+      @stage is :naming(answer) and identical(answer, Answer(@round.truth()))
     }
   }
 
@@ -133,8 +147,10 @@ pub fn App.tick(edit self) {
       @round.advance(@steering.next_turn(@round.heading()))
       @film.push(Frozen.of(@round))
       @checker.advance(edit @steering, @round.heading(), @round.look, @round.notebook, @round.tick)
-      if @round.is_over() { @stage = :naming(Answer(@round.truth())) }
+      if @round.is_over() { @stage = :last_look(last_look_ticks) }
     }
+    :last_look(ticks_left) if ticks_left > 1 => ticks_left -= 1
+    :last_look(_) => @stage = :naming(Answer(@round.truth()))
     :verdict(_, replay) => replay.tick()
   }
 }
@@ -237,8 +253,8 @@ pub fn stay_alike(take one: App, take other: App) -> ProofOnly<Bool> {
   one.tick()
   other.tick()
   spec have_same_chairs = one.round.truth().taken_chairs() == other.round.truth().taken_chairs()
-  spec show_the_same =
-    identical(one.round.look, other.round.look) and (have_same_chairs or not one.round.is_over())
+  spec show_the_same = identical(one.round.look, other.round.look)
+    and (have_same_chairs or one.stage is not :naming(_))
   proof_only(if were_alike and show_the_same { differ_only_in_secret(one, other) })
 }
 

@@ -9,7 +9,7 @@ import ./room { Tile }
 import ./round { detective_turn }
 import ./screen
 
-// Plays a blackout, and visits the game at each tick of it. The player stops for faces at
+// Plays up to the naming screen, and visits the game at each look. The player stops for faces at
 // first, and just sweeps for the last 24 seconds, so that the paths mix.
 pub fn play(seed: Int, evening: Evening, visit: fn(App)) -> App {
   var app = App(seed)
@@ -24,6 +24,8 @@ pub fn play(seed: Int, evening: Evening, visit: fn(App)) -> App {
     app.tick()
   }
 
+  visit(app)
+  while app.stage is :last_look(_) { app.tick() }
   app
 }
 

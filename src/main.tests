@@ -36,8 +36,9 @@ test "Q quits at every stage, and on a terminal that's too small" with Env = wit
     ((80, 24), " ", 2s, " ", "Your roll call"),
     ((80, 24), "\r", 2s, " ", "Space stop"),
     ((80, 24), "\r", 2s, "p", "Paused."),
-    ((80, 24), "\r", 56s, "a", "The power is back!"),
-    ((80, 24), "\r", 56s, "abcdefa\r", "of 6 seats right."),
+    ((80, 24), "\r", 54.5s, " ", "The power is coming back…"),
+    ((80, 24), "\r", 56.1s, "a", "The power is back!"),
+    ((80, 24), "\r", 56.1s, "abcdefa\r", "of 6 seats right."),
     ((60, 20), " ", 2s, " ", "at least 80 by 24"),
   )
 
@@ -68,11 +69,11 @@ test "it says so if there's no terminal" {
   expect main() == 1 and Log.lines.any(line => line.contains("can't use the terminal"))
 }
 
-test "a whole case is played, with the power back after 54 seconds" {
+test "a whole case is played, with the power back after 55 seconds" {
   run_as_written()
   set_time_limit(120s)
   Stdin.after(1s, "\r ")
-  Stdin.after(56s, "abcdefa\r")
+  Stdin.after(56.1s, "abcdefa\r")
   Stdin.after(57s, "q")
   expect main() == 0
   expect Stdout.out.contains("The power is back!") and Stdout.out.contains("of 6 seats right.")

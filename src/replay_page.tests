@@ -110,7 +110,6 @@ fn expect_replayed(drawn: Drawing, lived: [Round], followed: Guest?) {
 test "the replay draws each guest, their own trail, the brooch and the beam as they really were" {
   var lived = List<Round>()
   ended = play(3, each(Evening.all), app => lived.push(app.round))
-  lived.push(ended.round)
 
   var app = answered(ended, Guest.all + [Guest.ada])
   for tick in 0..=last_tick by 2 {

@@ -23,6 +23,7 @@ pub fn draw(app: App) -> Frame {
     :briefing => briefing_parts(app)
     :dark => dark_parts(app)
     :paused => paused_parts(app)
+    :last_look(_) => last_look_parts(app)
     :naming(answer) => naming_parts(app, answer)
     :verdict(answer, replay) => verdict_parts(app, answer, replay)
   }
@@ -84,6 +85,15 @@ fn paused_parts(app: App) -> Parts {
     ..dark_parts(app),
     caption: [words("Paused.", amber, bold: true)],
     keys: help([("p", "go on"), ("a-f", "follow a guest"), ("n", "new case")]),
+  }
+}
+
+fn last_look_parts(app: App) -> Parts {
+  Parts {
+    ..dark_parts(app),
+    status: [words("The power is coming back…", bold: true)],
+    room: dark_room.draw(app.round.look, app.round.notebook, app.round.battery(), app.followed),
+    keys: [],
   }
 }
 

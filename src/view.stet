@@ -1,4 +1,5 @@
 // What each key does, and where the game goes on the terminal.
+import bytes
 import extra/term_ui as ui
 import extra/tui { Frame }
 import ./app { App }
@@ -25,12 +26,30 @@ pub fn show(edit app: App) {
       :briefing => briefing_keys(edit app)
       :dark => dark_keys(edit app)
       :paused => paused_keys(edit app)
-      :naming(_) => naming_keys(edit app)
+      :last_look(_) => {}
+      :naming(_) => if has_been_shown("naming") { naming_keys(edit app) }
       :verdict(_, _) => verdict_keys(edit app)
     }
 
     ui.canvas((edit frame) => center(edit frame, screen.draw(app)))
   })
+}
+
+// Whether an earlier frame had this page. A timer that's due goes before any keys that are waiting,
+// so they'd otherwise reach a page that the player hasn't seen yet.
+fn has_been_shown(page: Str) -> Bool {
+  now = ui.elapsed().micros()
+  var is_later = false
+  ui.with_state(
+    "page",
+    page,
+    now,
+    bytes.try_decode<Int>,
+    bytes.encode_to<Int>,
+    (edit first_drawn) => { is_later = now > first_drawn },
+  )
+
+  is_later
 }
 
 fn center(edit frame: Frame, game: Frame) {

@@ -36,7 +36,9 @@ fn Player.frame(edit self) -> Frame {
 
 fn Player.screen(edit self) -> Text { @frame().text() }
 
+// The keys come just after whatever was drawn last.
 fn Player.press(edit self, keys: Str) {
+  @session.advance(1us)
   @session.send_keys(keys)
   _ = @screen()
 }
@@ -48,9 +50,9 @@ fn Player.wait(edit self, time: Duration) {
   }
 }
 
-// Lets the rest of the blackout go by, without drawing it.
+// Lets the rest of the blackout and the last look go by, without drawing them.
 fn Player.wait_for_power(edit self) {
-  while @app.stage is :dark { @app.tick() }
+  while @app.stage is :dark | :last_look(_) { @app.tick() }
   _ = @screen()
 }
 
@@ -161,6 +163,7 @@ test "the replay draws each guest where they really were, and stops at the end" 
   }
 
   lived.push(player.app.round.truth())
+  player.wait_for_power()
   player.press("abcdefa\r")
   for tick in 0..=round.last_tick by 2 {
     expect player.replay().round().truth() == lived[tick]
@@ -281,7 +284,7 @@ fn Player.frame_after(edit self, keys: Str) -> Frame {
 test "two evenings that a sweep can't tell apart look the same until the verdict" {
   var twins = Twins(each(0, 2))  // With these seeds, some guests end in other chairs.
   for keys in ["", "\r ", "p", "c", "p", "c"] { expect twins.look_the_same_after(keys) }
-  while twins.one.app.stage is :dark { expect twins.look_the_same_after("") }
+  while twins.one.app.stage is not :naming(_) { expect twins.look_the_same_after("") }
   expect twins.one.app.round.truth().places != twins.other.app.round.truth().places
   for key in "abcdefa".chars { expect twins.look_the_same_after("{key}") }
   expect not twins.look_the_same_after("\r")
@@ -433,12 +436,13 @@ test "with Caps Lock on, P pauses and goes on, and N gives a new case where n do
   expect player.app.stage is :briefing and player.app.round.truth() != second
 }
 
-type Place = briefing | dark | paused | naming | replay | small_terminal
+type Place = briefing | dark | paused | last_look | naming | replay | small_terminal
 
 fn player_at(place: Place) -> Player {
   if place is :briefing { return at_briefing(7) }
   var player = Player(7)
   if place is :paused { player.press("p") }
+  if place is :last_look { player.play_until(54s) }
   if place is :naming | :replay { player.wait_for_power() }
   if place is :replay { player.press("abcdefa\r") }
   if place is :small_terminal { player.session.resize((60, 20)) }
@@ -776,7 +780,10 @@ test "light that has already fallen on a face counts, and a still beam stays sti
 test "a check ends when the power returns, and nothing of it reaches the next case" {
   var player = sweeping_until(53.9s, tab), plain = sweeping_until(53.9s, "")
   expect player.title_at(53.9s) == "Dining room: checking"
-  expect player.frame_after("").runs() == plain.frame_after("").runs()
+  expect player.title_at(54s) == "Dining room" and player.mark_at(54s) is none
+  player.wait_for_power()
+  plain.wait_for_power()
+  expect player.frame().runs() == plain.frame().runs()
   expect player.app.stage is :naming(_) and player.mark_at(54s) is none
   expect player.frame_after(tab).runs() == plain.frame_after("").runs()
   player.press("abcdefa\rn\r")
@@ -786,7 +793,7 @@ test "a check ends when the power returns, and nothing of it reaches the next ca
 }
 
 test "Tab does nothing outside the dark" {
-  var player = player_at(each(Place.briefing, :paused, :naming, :replay, :small_terminal))
+  var player = player_at(each(Place.all.filter(place => place != :dark)))
   before = copy player.app
   player.press(tab)
   expect player.app == before
@@ -894,7 +901,7 @@ test "0 in a pause leaves the beam where it was" {
 }
 
 test "0 does nothing outside the dark" {
-  var player = player_at(each(Place.briefing, :paused, :naming, :replay, :small_terminal))
+  var player = player_at(each(Place.all.filter(place => place != :dark)))
   player.app.followed = :edith
   before = copy player.app
   player.press("0")
@@ -902,7 +909,7 @@ test "0 does nothing outside the dark" {
 }
 
 test "the line of keys teaches 0 in the dark alone, and fits in 80 columns" {
-  place = each(Place.briefing, :dark, :paused, :naming, :replay)
+  place = each(Place.briefing, :dark, :paused, :last_look, :naming, :replay)
   var player = player_at(place)
   keys = player.screen().lines()[23].trim()
   expect keys.ends_with("Tab check  a-f follow  0 find  p pause  q quit") == (place is :dark)
@@ -929,6 +936,65 @@ test "a face that's made out as the power returns is shown for a second" {
 
   player.wait(round.tick_time)
   expect player.could_be(:northwest) == "··C···" and player.could_be(:north) == "AB·DEF"
+}
+
+test "no face gains light in the last look" {
+  var player = sweeping_until(52.7s, "8")
+  player.play_until(54s)
+  caption = caption_of(player.app)
+  expect caption.starts_with("ABCDEF? ")
+  for _ in 0..10 {
+    expect room_of(player.app).picture(Chair.northwest.tile) == "▟▙"
+    expect caption_of(player.app) == caption
+    player.wait(round.tick_time)
+  }
+
+  expect player.could_be(:northwest) == "ABCDEF"
+}
+
+test "the last look is drawn as the dark is, with no clock, no result and no key but q" {
+  var player = Player(7)
+  player.press_at(53s, each("", "c") + tab)
+  expect player.title_at(53.9s) == "Dining room: nothing to check"
+  expect player.title_at(54s) == "Dining room"
+  lines = player.screen().lines().map(line => copy line.trim())
+  expect lines[0] == "SIX SUSPECTS, ONE FLASHLIGHT   The power is coming back…"
+  expect lines[23] == "q quit"
+
+  var dark = copy player
+  dark.app.stage = :dark
+  expect player.frame().runs()[2..23] == dark.frame().runs()[2..23]
+}
+
+test "q quits in the last look" {
+  var player = player_at(:last_look)
+  player.wait(500ms)
+  player.press("q")
+  expect player.session.has_quit()
+}
+
+test "the last look waits while the terminal is too small" {
+  var player = player_at(:last_look)
+  player.wait(500ms)
+  last_look = player.frame().runs()
+  player.session.resize((79, 24))
+  expect player.screen().contains("at least 80 by 24")
+  player.wait(3s)
+  player.session.resize((80, 24))
+  for _ in 0..5 {
+    expect player.frame().runs() == last_look
+    player.wait(round.tick_time)
+  }
+
+  expect player.screen().contains("The power is back!")
+}
+
+test "the replay still ends at 54.0, after 90 steps" {
+  var player = player_at(:replay)
+  player.press(right.repeat(89))
+  expect player.replay().round().tick == 534
+  player.press(right)
+  expect player.replay().round().tick == 540 and player.replay().film.size == 541
 }
 
 // What the screen shows of a tile, or none if it's left in the dark.
@@ -1005,7 +1071,6 @@ test "keys that were meant for the dark write no names" {
 
   player.wait(round.tick_time)
   expect player.form() == "▶_______" and caption_of(player.app).starts_with("Who is in chair 1?")
-  player.session.advance(1ms)
   player.press("a")
   expect player.form() == "A▶______"
 }
