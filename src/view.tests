@@ -1114,3 +1114,16 @@ test "no keys in the second before the naming screen change anything, then or la
 
   expect player.app == idle.app and player.form() == "▶_______"
 }
+
+test "question marks go past an empty chair, and may touch another figure" {
+  drawn = room_of(sweeping_until(48.6s, "").app)
+  expect drawn.picture(Tile { x: 7, y: 1 }) == "▟▙" and drawn.picture(Chair.east.tile) == "[]"
+  expect drawn.picture(Tile { x: 7, y: 2 }) == "??"
+
+  var player = Player(3)
+  player.press(" ")
+  player.play_until(10.4s)
+  crowded = room_of(player.app)
+  expect room.all_tiles.filter(tile => crowded.picture(tile) == "??")
+    == [Tile { x: 5, y: 4 }, Tile { x: 6, y: 5 }]
+}
