@@ -72,6 +72,9 @@ fn draw_silhouette(edit frame: Frame, notebook: Notebook, tile: Tile) {
 
 // The question marks go above the silhouette, or else below or beside it.
 fn tag_tile(notebook: Notebook, figure: Tile) -> Tile? {
+  // They never hide a chair, which would make it look taken.
+  claim if result is some(tag) { not room.is_chair(tag) }
+
   // They never cover a place where a guest could be, which would make it look ruled out.
   claim if result is some(tag) {
     every guest: Guest { not notebook.could_be_at(guest, tag) }

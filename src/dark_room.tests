@@ -40,8 +40,8 @@ test "outside the beam, the floor shows each cloud in full, or the one that's fo
         app.round.notebook.could_be_at(guest, tile) and (shown.followed else guest) == guest
       })
 
-      // A silhouette's question marks may go where nobody could be.
-      if guests.is_empty() and drawn.picture(tile) == "??" { continue }
+      // A silhouette's question marks may go where nobody could be, but not on a chair.
+      if guests.is_empty() and tile.chair() is none and drawn.picture(tile) == "??" { continue }
       expect_cloud(drawn, tile, guests)
     }
   })
@@ -57,6 +57,20 @@ test "question marks take the first tile next to a silhouette where nobody could
   for tile in around[..clouded] { expect_cloud(drawn, tile, Guest.all) }
   expect room.all_tiles.filter(tile => drawn.picture(tile) == "??")
     == around[clouded..].first_items(1)
+}
+
+test "question marks pass over a chair on any side, lit or not, whatever else is in the way" {
+  (chair, side, clouds, is_lit) = (each(Chair.all), each(0..4), each(0..16), each(true, false))
+  steps = [(0, -1), (0, 1), (1, 0), (-1, 0)]
+  figure = Tile { x: chair.tile.x - steps[side].0, y: chair.tile.y - steps[side].1 }
+  around = steps.map(((right, down)) => Tile { x: figure.x + right, y: figure.y + down })
+  clouded = List.filled_by(4, i => i).filter(i => ((clouds >> i) & 1) == 1).map(i => around[i])
+  var sights = Map.of_pairs([(figure, Sight.silhouette)])
+  if is_lit { sights[chair.tile] = :nobody }
+  drawn = Drawing(draw(Look { sights }, notebook_with(_ => clouded + [figure]), 100, none))
+  expect drawn.picture(chair.tile) == "[]"
+  expect room.all_tiles.filter(tile => drawn.picture(tile) == "??")
+    == around.filter(tile => tile != chair.tile and not clouded.has(tile)).first_items(1)
 }
 
 // What the beam should show on a lit tile. Who is there, and what they hold, come from the truth.
@@ -80,7 +94,8 @@ test "the beam draws each figure as it really is, and the brooch only on the thi
         if not tile.is_floor() { continue }
         (picture, cell) = (drawn.picture(tile), drawn.cell(tile))
         expected = true_picture(app, tile) else {
-          expect picture is "░░" | "[]" | "??" and not cell.is_on(night)
+          expect if tile.chair() is none { picture is "░░" | "??" } else { picture == "[]" }
+          expect not cell.is_on(night)
           continue
         }
 
