@@ -26,6 +26,7 @@
 12. `0` never turns the beam faster than the other keys do, and faces take as long as ever.
 13. A case that's played without `0` isn't affected by it in any way.
 14. No key that's pressed before the naming screen appears writes a name or chooses a line there.
+15. A `??` in the dark never hides a chair, or a place where a guest could be.
 
 ## Other rules that a player would notice
 - A round opens with a roll call. Before the clock starts, the beam shows the face in each chair.
@@ -47,7 +48,8 @@
 - Guests take turns to get up. They may detour, lurk, or go back to the chair that they left.
 - The thief always leaves their chair at least once.
 - Two guests can squeeze onto one tile. The beam then shows a huddle, and both faces start again.
-- A silhouette's `??` goes on a neighboring tile where nobody could be, and is left out if there's none.
+- A silhouette's `??` takes the first tile, of above, below, right and left, that isn't a chair and
+  where nobody could be. It's left out if there's none. It may touch another figure.
 - The caption leaves out any figures that don't fit on its line, and then ends with `…`.
 - Nothing casts a shadow, so the beam shows everyone in its cone.
 - The beam turns 15 degrees in a tenth of a second at most, even in a swing.

@@ -122,8 +122,8 @@ verdict that directly asks for the guests' true places or the seed, or makes a r
 - **What the screens draw.** Tests read whole games back from the screen, cell by cell. They compare
   the floor, the caption, the maps, the notes and the "Could be" column with the notebook, and the
   figures, the `◆`, the verdict and the replay with the truth. Of all that, it's only proved that a
-  silhouette's `??` is given a tile where nobody could be. With 16 colors or more, tests also check
-  that each guest has their own, and that no text is the color of its background.
+  silhouette's `??` is never given a chair, or a tile where a guest could be. With 16 colors or more,
+  tests also check that each guest has their own, and that no text is the color of its background.
 - **The keys and the timer,** including that they give nothing away. Two evenings that begin with
   the same seating are played with the same keys, and have to look the same until the beam tells
   them apart. Random keys in the last look have to change nothing, even if they're still waiting when

@@ -83,7 +83,8 @@ fn tag_tile(notebook: Notebook, figure: Tile) -> Tile? {
   for (right, down) in [(0, -1), (0, 1), (1, 0), (-1, 0)] {
     (x, y) = (figure.x + right, figure.y + down)
     if x.abs() > room.half_width or y.abs() > room.half_height { continue }
-    if notebook.candidates(Tile { x, y }).is_empty() { return Tile { x, y } }
+    tile = Tile { x, y }
+    if tile.chair() is none and notebook.candidates(tile).is_empty() { return tile }
   }
 
   none
