@@ -941,11 +941,9 @@ test "a face that's made out as the power returns is shown for a second" {
 test "no face gains light in the last look" {
   var player = sweeping_until(52.7s, "8")
   player.play_until(54s)
-  caption = caption_of(player.app)
-  expect caption.starts_with("ABCDEF? ")
   for _ in 0..10 {
     expect room_of(player.app).picture(Chair.northwest.tile) == "▟▙"
-    expect caption_of(player.app) == caption
+    expect caption_of(player.app) == "ABCDEF? ━━━━━━──"
     player.wait(round.tick_time)
   }
 
@@ -1126,4 +1124,17 @@ test "question marks go past an empty chair, and may touch another figure" {
   crowded = room_of(player.app)
   expect room.all_tiles.filter(tile => crowded.picture(tile) == "??")
     == [Tile { x: 5, y: 4 }, Tile { x: 6, y: 5 }]
+}
+
+test "a gauge isn't full before the face shows" {
+  var player = Player(7)
+  for (time, caption) in [
+    (0.1s, "Dmitri ━───────"),
+    (0.4s, "Dmitri ━━━━────"),
+    (0.7s, "Dmitri ━━━━━━━─"),
+    (0.8s, "It's Dmitri."),
+  ] {
+    player.play_until(time)
+    expect caption_of(player.app) == caption
+  }
 }
