@@ -127,6 +127,11 @@ test "only a face that's seen with the brooch is drawn with it" {
     == if hands == :brooch { "{guest.title[..1]}◆" } else { guest.title[..2] }
 }
 
+// Each segment is filled once its whole eighth of the light has fallen.
+fn gauge_for(exposure: Int) -> Text {
+  List.filled_by(8, i => if F64(exposure) >= 12.5 * F64(i + 1) { "━" } else { "─" }).join("")
+}
+
 // What the caption should say of the figure on a lit tile.
 fn words_for(look: Look, notebook: Notebook, tile: Tile) -> Text? {
   guests = Guest.all.filter(guest => notebook.could_be_at(guest, tile))
@@ -138,10 +143,7 @@ fn words_for(look: Look, notebook: Notebook, tile: Tile) -> Text? {
 
   match look.sights[tile] {
     :nobody => none
-    :silhouette => {
-      filled = (8 * look.exposures[tile]).ceil_div(100)
-      "{names} {"━".repeat(filled)}{"─".repeat(8 - filled)}"
-    }
+    :silhouette => "{names} {gauge_for(look.exposures[tile])}"
     :crowd => "A huddle: {names}"
     :face(guest, :hidden) => "It's {guest.title}."
     :face(guest, :empty) => "It's {guest.title}, empty-handed."
@@ -160,6 +162,16 @@ test "the caption names everyone whom a figure could be" {
   }
 
   expect text_of(caption(look, notebook)) == words_for(look, notebook, bare_floor)
+}
+
+test "a silhouette's gauge shows no more light than has fallen, and is never full" {
+  look = Look {
+    sights: Map.of_pairs([(bare_floor, :silhouette)]),
+    exposures: Map.of_pairs([(bare_floor, each(0..full_exposure))]),
+  }
+
+  shown = text_of(caption(look, notebook_with(_ => [bare_floor])))
+  expect shown == "ABCDEF? {gauge_for(look.exposures[bare_floor])}" and shown.ends_with("─")
 }
 
 // A figure is described in full or not at all, and as many are described as there's room for.

@@ -2,6 +2,7 @@ import colors { ColorSupport }
 import extra/tui { Style }
 import ./games { play, shown_with }
 import ./guests { Guest }
+import ./party { planned }
 
 const palettes: [ColorSupport] = [:ansi16, :ansi256, :true_color]
 
@@ -43,5 +44,15 @@ test "nothing is written in the color of its background, on any terminal that ha
     })
 
     expect invisible == []
+  }
+}
+
+test "the countdown's bar loses a segment every 2.7 seconds, and is empty only at the end" {
+  var playing = Round(planned(1, 3))
+  loop {
+    bar = countdown(playing).map(run => run.text).join("")
+    expect bar.count("━") == 20 - playing.tick / 27 and bar.count("─") == playing.tick / 27
+    if playing.is_over() { break }
+    playing.advance(:still)
   }
 }
