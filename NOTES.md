@@ -40,6 +40,8 @@
   also names the thief.
 - The gauge beside a silhouette is part of what the beam shows. It follows a guest who steps within
   the beam, as someone watching would, so it can tell two silhouettes apart when the notebook can't.
+- Each of a gauge's eight segments fills only once its whole eighth of the light has fallen, so a
+  silhouette's gauge is never full.
 - The notebook doesn't reason across chairs, so "Could be" can offer a guest who's the only
   candidate for another chair. That last deduction is the player's.
 - With no colors, a chair needn't show a cloud, and footprints may look alike.

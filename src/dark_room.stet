@@ -15,6 +15,8 @@ const backdrop = floor_plan.Light.strong.floor
 // This leaves room on the screen for the mark that says there's more.
 const caption_columns = 77
 
+const gauge_columns = 8
+
 // If a guest is being followed, theirs is the only cloud on the floor.
 pub fn draw(
   look: Look,
@@ -110,7 +112,11 @@ fn describe(look: Look, notebook: Notebook, tile: Tile, sight: Sight) -> List<Ru
   names = names_of(notebook.candidates(tile))
   match sight {
     :nobody => none
-    :silhouette => names + [words(" ")] + paint.gauge(look.exposures[tile], full_exposure, 8, amber)
+    :silhouette => {
+      // This rounds down, so that the gauge is never full before the face shows.
+      filled = look.exposures[tile] * gauge_columns / full_exposure
+      names + [words(" ")] + paint.gauge(filled, gauge_columns, amber)
+    }
     :crowd => [words("A huddle: ", muted)] + names
     :face(guest, hands) => [words("It's "), paint.name(guest), words(remark(hands), amber)]
   }

@@ -66,9 +66,8 @@ pub fn boxed(title: Str, columns: Size, rows: Size) -> Frame {
   frame
 }
 
-// A bar that's `width` cells long. It's empty only if `done` is 0.
-pub fn gauge(done: Size, total: Size, width: Size, color: Rgb) -> List<Run> {
-  filled = (done * width).ceil_div(total)
+// A bar that's `width` cells long, of which the first few are filled.
+pub fn gauge(filled: Size, width: Size, color: Rgb) -> List<Run> {
   [words("━".repeat(filled), color), words("─".repeat(width - filled), faint)]
 }
 

@@ -15,6 +15,8 @@ import ./round { Round, last_tick }
 pub const columns = 80
 pub const rows = 24
 
+const countdown_columns = 20
+
 // The status goes beside the title, the page beside the room, and the caption and keys below them.
 data Parts { status: List<Run>, room: Frame, page: Frame, caption: List<Run>, keys: List<Run> }
 
@@ -125,8 +127,11 @@ fn verdict_parts(app: App, answer: Answer, replay: Replay) -> Parts {
 fn countdown(round: Round) -> List<Run> {
   seconds = round.time_left().ms().ceil_div(1000)
   color = if seconds <= 10 { amber } else { paper }
+
+  // This rounds up, so that the bar is empty only when the time is up.
+  filled = ((last_tick - round.tick) * countdown_columns).ceil_div(last_tick)
   [words("Power in ", muted), words("{seconds}s ".pad_start(4), color, bold: true)]
-    + paint.gauge(last_tick - round.tick, last_tick, 20, color)
+    + paint.gauge(filled, countdown_columns, color)
     + [words("  Battery {round.battery()}%", muted)]
 }
 
