@@ -1138,3 +1138,20 @@ test "a gauge isn't full before the face shows" {
     expect caption_of(player.app) == caption
   }
 }
+
+test "a turn or a swing that never moved the beam doesn't reverse the next sweep" {
+  var player = beginning_with(each("81", left + "1", "b0d0"))
+  player.press_at(1s, " ")
+  expect player.degrees_at(1.1s) == 15
+
+  var turned = beginning_with("8")
+  turned.press_at(0.5s, "18")
+  turned.press_at(1s, " ")
+  expect turned.degrees_at(1.1s) == 300
+}
+
+test "Space during an unfinished turn or swing sweeps that way, though the beam hasn't moved" {
+  (key, time, degrees) = each((left, 0.2s, 330), ("8", 0.4s, 300))
+  var player = beginning_with(key + " ")
+  expect player.degrees_at(0.1s) == 345 and player.degrees_at(time) == degrees
+}
