@@ -49,6 +49,8 @@ type Model {
   past: List<Round>,
   followed: Guest? = none,
   direction: Turn = :clockwise,
+  // The way that the beam last really turned, outside a check.
+  last_turn: Turn = :clockwise,
   is_sweeping: Bool = false,
   turns_left: Int = 0,
   mark: Tile? = none,
@@ -128,7 +130,10 @@ fn Model.press(edit self, key: Key) {
       @mark = @latest_doubt()
       if @mark is none { @conclude(:nothing_to_check) } else { @turns_left = 0 }
     }
-    :space => (@is_sweeping, @turns_left) = (not @is_sweeping and not was_checking, 0)
+    :space => {
+      if @turns_left == 0 { @direction = @last_turn }
+      (@is_sweeping, @turns_left) = (not @is_sweeping and not was_checking, 0)
+    }
     :left | :right => {
       direction: Turn = if key is :left { :counterclockwise } else { :clockwise }
       @turns_left = if direction == @direction and @turns_left > 0 { 2 } else { 1 }
@@ -157,6 +162,11 @@ fn Model.tick(edit self) {
       :still
     }
   )
+
+  if @mark is none and next.heading() != @now().heading() {
+    is_clockwise = next.heading() == (@now().heading() + 1) % 24
+    @last_turn = if is_clockwise { :clockwise } else { :counterclockwise }
+  }
 
   @past.push(next)
   @turns_left = max(@turns_left - 1, 0)

@@ -85,6 +85,34 @@ test "a sweep goes the way that the beam last turned, wherever it's been aimed" 
   }
 }
 
+// A key that steers, something that a check does, or a tick going by.
+type Event = left | right | aim(Chair) | space | check(Chair) | end_check | tick
+
+test "a sweep follows an unfinished turn, or else the beam's last real one" (events: [Event]) {
+  var steering = Steering(), heading: Heading = 0, last_turn = Turn.clockwise
+  for event in events {
+    match event {
+      :left => steering.nudge(:counterclockwise)
+      :right => steering.nudge(:clockwise)
+      :aim(chair) => steering.aim(heading, chair)
+      :space => steering.toggle_sweep()
+      :check(chair) => steering.check(chair.tile)
+      :end_check => steering.end_check()
+      :tick => {
+        turn = steering.next_turn(heading)
+        heading = beam.turned(heading, turn.headings)
+        if turn != :still and steering.mark() is none { last_turn = turn }
+      }
+    }
+
+    if steering.can_stop() { continue }
+    var left_alone = copy steering, sweeping = copy steering
+    unfinished = left_alone.next_turn(heading)
+    sweeping.toggle_sweep()
+    expect sweeping.next_turn(heading) == if unfinished == :still { last_turn } else { unfinished }
+  }
+}
+
 test "a check reaches the mark by the shorter way, and rests there" {
   from = each(0..heading_count)
   for tile in room.floor {
