@@ -62,8 +62,9 @@
   Ties go to the shortest turn, and then clockwise.
 - That swing doesn't chase the guest or mark anything. The guest stays followed, and following
   someone else, or nobody, doesn't change it. With nobody followed, `0` does nothing.
-- A sweep goes the way that the beam last turned, and clockwise at first. A check's turns don't
-  count.
+- A sweep goes the way that the beam last really turned, and clockwise at first. A check's turns
+  don't count. But `Space` during an unfinished turn or swing sweeps that way, even if the beam
+  hasn't moved yet.
 - The clock stops while the terminal is smaller than 80 by 24. Checks, doubts, results and the last
   look go by that clock, so they freeze then, and in a pause.
 - A doubt is a lit tile that shows a huddle, a silhouette that could be several guests, or a

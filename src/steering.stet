@@ -7,7 +7,13 @@ import ./round { Turn }
 // A held key repeats faster than the beam turns. Keeping more presses would make it overshoot.
 const max_nudges = 2
 
-pub type Steering { direction: Turn = :clockwise, motion: Motion = :turning(0) }
+pub type Steering {
+  // The way that the latest turn, swing or sweep was to go, even if it never moved the beam.
+  direction: Turn = :clockwise,
+  motion: Motion = :turning(0),
+  // The way that the beam last really turned, apart from a check's turns.
+  last_turn: Turn = :clockwise,
+}
 
 // A check is one of the motions, so any key that steers the beam ends it.
 type Motion = turning(Size) | sweeping | checking(mark: Tile, was_sweeping: Bool)
@@ -16,7 +22,8 @@ pub fn Steering.new() -> Steering { Steering {} }
 
 pub fn Steering.nudge(edit self, direction: Turn) {
   waiting = if direction == @direction and @motion is :turning(left) { left } else { 0 }
-  self = Steering { direction, motion: :turning(min(waiting + 1, max_nudges)) }
+  @direction = direction
+  @motion = :turning(min(waiting + 1, max_nudges))
 }
 
 pub fn Steering.aim(edit self, from: Heading, chair: Chair) { @swing(from, beam.heading_to(chair)) }
@@ -64,8 +71,9 @@ fn turn_toward(from: Heading, to: Heading) -> Turn {
   if clockwise <= heading_count / 2 { :clockwise } else { :counterclockwise }
 }
 
-// A sweep goes the way that the beam last turned, apart from a check's turns.
+// A sweep goes the way of an unfinished turn or swing, or else the way that the beam last turned.
 pub fn Steering.toggle_sweep(edit self) {
+  if @motion is :turning(0) { @direction = @last_turn }
   @motion = if @can_stop() { :turning(0) } else { :sweeping }
 }
 
@@ -108,5 +116,6 @@ pub fn Steering.next_turn(edit self, from: Heading) -> Turn {
     @motion = :turning(left - 1)
   }
 
+  @last_turn = @direction
   @direction
 }
