@@ -1,11 +1,7 @@
 # Notes
 
 ## Open questions about the spec
-- Where should `0` aim when the notebook has lost track of the guest? The ticket says "at their
-  place", but a swing to their true place would give it away, against rule 2. So `0` goes by the
-  notebook. That's just what the ticket asks whenever all the guest's possible places have the same
-  nearest direction. Otherwise it's a best guess, by the rule below, and can miss them. It could
-  instead do nothing then.
+None.
 
 ## Rules that must always hold
 1. The notebook never rules out the place where a guest really is, and never clears the real thief.
@@ -59,7 +55,8 @@
   and replaces any unfinished turn or swing.
 - `0` swings to the followed guest, by the notebook as of the key press. Of the directions that are
   nearest to a place where they could be, it takes the one that lights the most of those places.
-  Ties go to the shortest turn, and then clockwise.
+  Ties go to the shortest turn, and then clockwise. It takes that best guess even when a figure is
+  lit, so it can swing away from the guest.
 - That swing doesn't chase the guest or mark anything. The guest stays followed, and following
   someone else, or nobody, doesn't change it. With nobody followed, `0` does nothing.
 - A sweep goes the way that the beam last really turned, and clockwise at first. A check's turns
@@ -77,6 +74,7 @@
   the beam, two tiles away at most, counting across plus down. With no such figure, the check is
   lost once the beam has reached its direction. It ends with a guest as soon as the mark is on a lit
   figure that's no doubt.
+- So a check may lose a guest who's just outside the beam, or pass to a neighbor.
 - Among doubts or figures that tie, the mark goes to the topmost, and then the leftmost.
 - After a check, a beam that was sweeping sweeps on. Any other stays still, and drops its unfinished
   turn or swing.
