@@ -99,3 +99,14 @@ test "with no seed, each run draws its own" {
   run_as_written()
   expect first_screen() != first_screen()
 }
+
+test "the naming screen takes keys from 55.0, and no sooner" with Env = with_seed_7() {
+  run_as_written()
+  set_time_limit(120s)
+  Stdin.after(1.05s, "\r")  // The clock beats ten times a second from the start, so 0.0 is at 1s.
+  Stdin.after(55.99s, "b")
+  Stdin.after(56.01s, "a")
+  Stdin.after(57s, "q")
+  expect main() == 0
+  expect last_screen().contains("Who is in chair 2?") and last_screen().contains("Ad")
+}

@@ -27,7 +27,12 @@ pub fn show(edit app: App) {
       :dark => dark_keys(edit app)
       :paused => paused_keys(edit app)
       :last_look(_) => {}
-      :naming(_) => if has_been_shown("naming") { naming_keys(edit app) }
+      :naming(_) if has_been_shown("naming") => naming_keys(edit app)
+      :naming(_) => {
+        // This frame's keys are thrown away. It still has to listen, or the next key would be lost.
+        var discarded = copy app
+        naming_keys(edit discarded)
+      }
       :verdict(_, _) => verdict_keys(edit app)
     }
 
