@@ -1,7 +1,9 @@
 # Notes
 
 ## Open questions about the spec
-None.
+- Should the clock stop while the terminal takes no output, as when a connection freezes? Today the
+  game plays on, and the frames in between are never shown. So rules 2 and 14 hold only on a terminal
+  that keeps up.
 
 ## Rules that must always hold
 1. The notebook never rules out the place where a guest really is, and never clears the real thief.

@@ -37,9 +37,10 @@ tiles away at most. So among close figures it may pass to someone else, and the 
 them. The notebook takes no account of the mark. A guest who has walked farther than that before the
 beam gets back, or just out of its light, is lost.
 
-When the time is up, the beam's last look stays on the screen for a second, and keys are ignored. The
-naming screen then takes keys as soon as the game has drawn it. So a key that was meant for the dark,
-but is more than a second late, does write a name, which `Backspace` erases.
+When the time is up, the beam's last look stays on the screen for a second, and only `q` works. The
+naming screen then takes keys at once. So a key that was meant for the dark, but is more than a second
+late, does write a name, which `Backspace` erases. The game goes by what it has sent to the terminal,
+and plays on if that lags or freezes. You may then miss looks, or reach the naming screen unawares.
 
 | When | Keys |
 |-|-|

@@ -1,4 +1,5 @@
 # Reviews
+The bugs in both reviews of 2027-01-09 have been fixed, and their questions are settled in NOTES.md.
 
 ## 2027-01-09, of 0702ae7
 One small bug. I saw no crash, no wrong verdict, and nothing given away.
