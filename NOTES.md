@@ -1,30 +1,29 @@
 # Notes
 
-## Open questions about the spec
-- Should the clock stop while the terminal takes no output, as when a connection freezes? Today the
-  game plays on, and the frames in between are never shown. So rules 2 and 14 hold only on a terminal
-  that keeps up.
-
 ## Rules that must always hold
 1. The notebook never rules out the place where a guest really is, and never clears the real thief.
-2. The notebook knows only what the beam showed on the screen, and how fast the guests walk. Until
-   the player has answered, the screen gives nothing else away, apart from which chairs are taken at
-   the end.
+2. Nothing unseen is given away. The notebook knows only what the beam showed on the screen, and how
+   fast the guests walk. A check goes only by the player's keys, the notebook and what the beam has
+   shown. Until the player has answered, the screen tells nothing more, apart from which chairs are
+   taken at the end.
 3. The beam never lies. It shows a silhouette at once, and a face only after resting on it.
-4. Guests never jump, walk through the table or turn into one another.
-5. When the power returns, every guest is in exactly one chair, and no two share one.
-6. A right answer is marked right, and a wrong one wrong.
-7. The replay shows what really happened.
-8. `Backspace` erases one name at most, and never writes one.
-9. The same seed, evening and number of new cases always give the same case.
-10. A check goes only by the player's keys, the notebook and what the beam has shown. It never gives
-    away anything unseen.
+4. The beam turns 15 degrees in a tenth of a second at most, whichever key turns it.
+5. Guests never jump, walk through the table or turn into one another.
+6. When the power returns, every guest is in exactly one chair, and no two share one.
+7. A right answer is marked right, and a wrong one wrong.
+8. The replay shows what really happened.
+9. `Backspace` erases one name at most, and never writes one.
+10. The same seed, evening and number of new cases always give the same case.
 11. Once the beam shows a figure on the marked tile, it keeps them lit until the check ends, and
     never loses them, so long as nobody else comes within two tiles.
-12. `0` never turns the beam faster than the other keys do, and faces take as long as ever.
-13. A case that's played without `0` isn't affected by it in any way.
-14. No key that's pressed before the naming screen appears writes a name or chooses a line there.
-15. A `??` in the dark never hides a chair, or a place where a guest could be.
+12. No key that's pressed before the naming screen appears writes a name or chooses a line there.
+13. A `??` in the dark never hides a chair, or a place where a guest could be. It takes the first
+    tile that's neither, of those above, below, right and left of its silhouette, and is left out if
+    there's none. It may touch another figure.
+
+Rules 2 and 12 go by what the game has sent to the terminal. While a terminal takes no output, the
+game plays on, and the frames in between are never shown. So the player can count on those two rules
+only on a terminal that keeps up.
 
 ## Other rules that a player would notice
 - A round opens with a roll call. Before the clock starts, the beam shows the face in each chair.
@@ -48,11 +47,8 @@
 - Guests take turns to get up. They may detour, lurk, or go back to the chair that they left.
 - The thief always leaves their chair at least once.
 - Two guests can squeeze onto one tile. The beam then shows a huddle, and both faces start again.
-- A silhouette's `??` takes the first tile, of above, below, right and left, that isn't a chair and
-  where nobody could be. It's left out if there's none. It may touch another figure.
 - The caption leaves out any figures that don't fit on its line, and then ends with `…`.
 - Nothing casts a shadow, so the beam shows everyone in its cone.
-- The beam turns 15 degrees in a tenth of a second at most, even in a swing.
 - A swing takes the shorter way, or goes clockwise if the two are equal. It ends a sweep or a check,
   and replaces any unfinished turn or swing.
 - `0` swings to the followed guest, by the notebook as of the key press. Of the directions that are
