@@ -1,6 +1,7 @@
 // These play whole blackouts with many checks. view.tests has the keys, and single examples.
 import random
 import ./app { App, Evening }
+import ./games { begun }
 import ./look { Sight }
 import ./room { Chair }
 import ./round { Round, Turn }
@@ -35,13 +36,6 @@ fn random_keys(edit rng: random.Rng) -> List<Key> {
   }
 
   keys
-}
-
-fn begun(seed: Int, evening: Evening) -> App {
-  var app = App(seed)
-  while app.evening != evening { app.change_evening(1) }
-  app.start()
-  app
 }
 
 // A slow, plain version of the rules. It keeps the round as it was at every tick, and looks back.

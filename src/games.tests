@@ -9,12 +9,18 @@ import ./room { Tile }
 import ./round { detective_turn }
 import ./screen
 
-// Plays up to the naming screen, and visits the game at each look. The player stops for faces at
-// first, and just sweeps for the last 24 seconds, so that the paths mix.
-pub fn play(seed: Int, evening: Evening, visit: fn(App)) -> App {
+// A seed's first case of this evening, just as the lights fail.
+pub fn begun(seed: Int, evening: Evening) -> App {
   var app = App(seed)
   while app.evening != evening { app.change_evening(1) }
   app.start()
+  app
+}
+
+// Plays up to the naming screen, and visits the game at each look. The player stops for faces at
+// first, and just sweeps for the last 24 seconds, so that the paths mix.
+pub fn play(seed: Int, evening: Evening, visit: fn(App)) -> App {
+  var app = begun(seed, evening)
   while app.stage is :dark {
     visit(app)
     if app.round.time_left() < 24s or detective_turn(app.round) == :clockwise {

@@ -1,10 +1,4 @@
-import random
-import ./party { Walkers }
-
-fn begun(seed: Int, walkers: Walkers) -> Round {
-  var rng = random.new(seed)
-  Round(Party(edit rng, walkers))
-}
+import ./party { Walkers, planned }
 
 // The whole case: the thief, and where everyone is at each step.
 pub fn story_of(round: Round) -> List<Scene> {
@@ -22,7 +16,7 @@ fn turns_of(swings: [Swing]) -> List<Turn> {
 }
 
 test "the roll call places everyone, and clears nobody" (seed: u32) {
-  round = begun(seed, 3)
+  round = Round(planned(seed, 3))
   for guest in Guest.all {
     expect round.notebook.cloud(guest).keys() == [round.truth().place(guest)]
     expect round.notebook.suspects.has(guest)
@@ -30,7 +24,7 @@ test "the roll call places everyone, and clears nobody" (seed: u32) {
 }
 
 test "the notebook holds the truth all round" (seed: u32, walkers: Walkers, swings: [Swing]) {
-  var round = begun(seed, walkers)
+  var round = Round(planned(seed, walkers))
   for turn in turns_of(swings) {
     round.advance(turn)
     truth = round.truth()
@@ -42,7 +36,7 @@ test "the notebook holds the truth all round" (seed: u32, walkers: Walkers, swin
 }
 
 test "someone who had only the looks and a watch would write the same notebook" {
-  var round = begun(each(0..3), 3)
+  var round = Round(planned(each(0..3), 3))
   var other = copy round.notebook
   for turn in turns_of([Swing { turn: :clockwise, ticks: 9 }, Swing { turn: :still, ticks: 14 }]) {
     round.advance(turn)
@@ -59,7 +53,7 @@ test "the beam is brightest on the first tick, and dimmest as the power returns"
 
 // Plays a round from chair to chair, and lists how many ticks each face took, in order.
 fn face_times(seed: Int) -> List<Int> {
-  var round = begun(seed, 3), waits = [0; guests.guest_count], times = List<Int>()
+  var round = Round(planned(seed, 3)), waits = [0; guests.guest_count], times = List<Int>()
   for turn in turns_of([Swing { turn: :clockwise, ticks: 3 }, Swing { turn: :still, ticks: 20 }]) {
     round.advance(turn)
     for i, guest in Guest.all {
@@ -81,7 +75,7 @@ test "in play, faces slow down steadily from 0.8 seconds to 1.7" {
 
 // The limits are README.md's 0.8 and 1.7 seconds, and the count is kept from the true places.
 test "a face shows only after the beam has rested on it" (seed: u32, swings: [Swing]) {
-  var round = begun(seed, 6), ticks_in_view = [0; guests.guest_count]
+  var round = Round(planned(seed, 6)), ticks_in_view = [0; guests.guest_count]
   for turn in turns_of(swings) {
     round.advance(turn)
     truth = round.truth()
@@ -96,11 +90,11 @@ test "a face shows only after the beam has rested on it" (seed: u32, swings: [Sw
 }
 
 test "the guests step every 0.6 seconds, and the blackout lasts for 54" {
-  expect tick_time * ticks_per_step == 600ms and begun(0, 3).time_left() == 54s
+  expect tick_time * ticks_per_step == 600ms and Round(planned(0, 3)).time_left() == 54s
 }
 
 test "a beam that never stops never shows a face" {
-  var round = begun(each(0..3), 6)
+  var round = Round(planned(each(0..3), 6))
   while not round.is_over() {
     round.advance(:clockwise)
     expect not round.look.sights.any((_, sight) => sight is :face(_, _))
@@ -121,7 +115,7 @@ fn careful_turn(round: Round) -> Turn {
 fn doubts_after(play: fn(Round) -> Turn) -> Int {
   var doubts = 0
   for seed in 0..6 {
-    var round = begun(seed, 3)
+    var round = Round(planned(seed, 3))
     while not round.is_over() { round.advance(play(round)) }
     doubts += round.truth().places.sum(tile => round.notebook.candidates(tile).size - 1)
   }
@@ -149,7 +143,7 @@ pub fn detective_turn(round: Round) -> Turn {
 }
 
 test "a player who watches the walkers finds the thief" {
-  var round = begun(each(0..6), each(Walkers(1), 3, 6))
+  var round = Round(planned(each(0..6), each(Walkers(1), 3, 6)))
   while not round.is_over() { round.advance(detective_turn(round)) }
   expect round.notebook.suspects.keys() == [round.truth().thief]
 }
