@@ -1,8 +1,8 @@
-// Whole games for the screens' tests, and a way to read back what they draw.
+// Whole games for the screens' tests, and a way to read back what they draw. The rows and columns
+// here are written out, and not taken from the drawing code, so that a slip in its layout shows.
 import colors { ColorSupport }
 import extra/tui { Frame, Run, Style }
 import ./app { App, Evening }
-import ./floor_plan
 import ./guests { Guest }
 import ./paint { Rgb }
 import ./room { Tile }
@@ -69,12 +69,18 @@ fn cells_of(runs: [Run], columns: Size) -> List<Cell> {
   cells
 }
 
-// These read the whole screen, so that they also check what each part of it is given.
-pub fn room_of(app: App) -> Drawing { Drawing { rows: copy Drawing(screen.draw(app)).rows[1..] } }
+// The room of a whole screen, which is below its top line.
+pub fn room_in(whole: Frame) -> Drawing { Drawing { rows: copy Drawing(whole).rows[1..] } }
 
-pub fn page_of(app: App) -> Drawing {
-  Drawing { rows: room_of(app).rows.map(row => copy row[floor_plan.columns..]) }
+// The page of a whole screen, which is to the right of the room.
+pub fn page_in(whole: Frame) -> Drawing {
+  Drawing { rows: room_in(whole).rows.map(row => copy row[48..]) }
 }
+
+// These read the whole screen, so that they also check what each part of it is given.
+pub fn room_of(app: App) -> Drawing { room_in(screen.draw(app)) }
+
+pub fn page_of(app: App) -> Drawing { page_in(screen.draw(app)) }
 
 pub fn title_of(app: App) -> Text { room_of(app).text(3, 0, 44).cut_text(" ─").0 }
 
@@ -95,3 +101,20 @@ pub fn Drawing.marks(self) -> List<Tile> {
 }
 
 pub fn Drawing.cell(self, tile: Tile) -> Cell { @cells(tile)[0] }
+
+// A line of the answer, on the naming screen or the verdict. `mark` is ▶, ✓, ✗ or empty. The last
+// two are under "Could be" and "You say", or else under "You said" and "It was".
+pub data AnswerLine { mark: Text, label: Text, middle: Text, last: Text }
+
+// A page's six lines for the chairs that are taken, and then its line for the brooch.
+pub fn Drawing.answer_lines(self) -> List<AnswerLine> {
+  List.filled_by(7, line => {
+    row = 7 + 2 * line
+    AnswerLine {
+      mark: @text(2, row, 2).trim_end(),
+      label: @text(4, row, 8).trim_end(),
+      middle: @text(12, row, 10).trim_end(),
+      last: @text(22, row, 9).trim_end(),
+    }
+  })
+}

@@ -6,7 +6,8 @@ import ./scenes { seated }
 
 fn expect_could_be(page: Drawing, line: Int, label: Str, guests: [Guest]) {
   initials = Guest.all.map(guest => if guests.has(guest) { guest.title[..1] } else { "·" })
-  expect page.text(4, 7 + 2 * line, 14) == label.pad_end(8) + initials.join("")
+  shown = page.answer_lines()[line]
+  expect shown.label == label and shown.middle == initials.join("")
 }
 
 test "the Could be column shows every group of candidates, for a chair and for the brooch" {
@@ -41,10 +42,9 @@ test "the room and the You say column show what the player has written, and noth
   taken = Chair.all.filter(chair => app.round.truth().places.has(chair.tile))
   names: [Guest] = [:edith, :ada, :felix, :cora, :basil, :dmitri, :cora]
   for written in 0..=names.size {
-    (page, drawn) = (page_of(app), room_of(app))
+    (lines, drawn) = (page_of(app).answer_lines(), room_of(app))
     for line, guest in names {
-      expect page.text(22, 7 + 2 * line, 9).trim()
-        == if line < written { guest.title } else { "______" }
+      expect lines[line].last == if line < written { guest.title } else { "______" }
     }
 
     for chair in Chair.all {

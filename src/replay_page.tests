@@ -1,5 +1,5 @@
 import ./app { App, Evening }
-import ./games { Drawing, caption_of, groups, page_of, play, room_of }
+import ./games { AnswerLine, Drawing, caption_of, groups, page_of, play, room_of }
 import ./party { planned }
 import ./room { Chair, Tile }
 import ./round { Round }
@@ -31,8 +31,8 @@ test "the verdict has what was said beside what was true, and marks and counts e
       page = page_of(app)
       for line, label in labels {
         mark = if said[line] == right[line] { "✓" } else { "✗" }
-        expect page.text(2, 7 + 2 * line, 29).trim()
-          == "{mark} {label.pad_end(8)}{said[line].title.pad_end(10)}{right[line].title}"
+        expect page.answer_lines()[line]
+          == AnswerLine { mark, label, middle: said[line].title, last: right[line].title }
       }
 
       seats = if muddled == 1 { guest_count } else { guest_count - muddled }

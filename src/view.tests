@@ -1,6 +1,6 @@
 // These play the game by its keys, in a Session, which runs the view with no terminal.
 import ./app { hosting }
-import ./games { Drawing, caption_of, page_of, room_of, title_of }
+import ./games { Drawing, caption_of, page_in, page_of, room_in, room_of, title_of }
 import ./guests { Scene }
 import ./look { Look, Sight }
 import ./party { Party, planned, twin_of }
@@ -60,11 +60,6 @@ fn Player.wait_for_power(edit self) {
 fn right_answer(truth: Scene) -> Text {
   seated = Chair.all.flat_map(chair => truth.guests_at(chair.tile))
   (seated + [truth.thief]).map(guest => "{guest.initial}").join("")
-}
-
-// The first of the two characters that are drawn for a tile.
-fn letter_on(drawn: Str, tile: Tile) -> Char {
-  drawn.lines()[tile.y + 11].char_list()[2 * tile.x + 23]
 }
 
 fn Player.replay(self) -> Replay {
@@ -167,11 +162,11 @@ test "the replay draws each guest where they really were, and stops at the end" 
   player.press("abcdefa\r")
   for tick in 0..=round.last_tick by 2 {
     expect player.replay().round().truth() == lived[tick]
-    drawn = player.screen()
+    drawn = room_in(player.frame())
     for guest in Guest.all {
       tile = lived[tick].place(guest)
-      shown = letter_on(drawn, tile)
-      expect lived[tick].guests_at(tile).any(there => Char(there.title[0]) == shown)
+      shown = drawn.picture(tile)
+      expect lived[tick].guests_at(tile).any(there => shown.starts_with(there.title[..1]))
     }
 
     player.wait(round.tick_time)
@@ -200,8 +195,9 @@ test "the briefing shows the roll call and all the rules, and the clock waits fo
   var player = at_briefing(1)
   player.wait(2s)
   expect player.app.round.tick == 0 and player.screen().contains("who sits where.")
+  drawn = room_in(player.frame())
   for guest in Guest.all {
-    expect letter_on(player.screen(), player.app.round.truth().place(guest)) == Char(guest.title[0])
+    expect drawn.picture(player.app.round.truth().place(guest)) == guest.title[..2]
   }
 }
 
@@ -469,11 +465,8 @@ fn having_typed(keys: Str) -> Player {
 }
 
 // The first letter of what each line shows, with ▶ before the current one.
-fn Player.form(self) -> Text {
-  page = page_of(@app)
-  List
-    .filled_by(7, line => page.text(2, 7 + 2 * line, 1).trim() + page.text(22, 7 + 2 * line, 1))
-    .join("")
+fn Player.form(edit self) -> Text {
+  page_in(@frame()).answer_lines().map(line => line.mark + line.last[..1]).join("")
 }
 
 // Presses Backspace once for each of the forms.
@@ -505,8 +498,8 @@ test "Backspace on a line that has a name erases just that one" {
 
 // The roll call's letter for each chair in turn, with [ for an empty one.
 fn Player.roll_call(edit self) -> Text {
-  drawn = @screen()
-  Chair.all.map(chair => "{letter_on(drawn, chair.tile)}").join("")
+  drawn = room_in(@frame())
+  Chair.all.map(chair => "{drawn.cell(chair.tile).char}").join("")
 }
 
 // Plays from the briefing to the replay, and returns what that shows at each tick.
@@ -919,8 +912,9 @@ test "the line of keys teaches 0 in the dark alone, and fits in 80 columns" {
 
 // What the naming screen's "Could be" column has for a chair.
 fn Player.could_be(edit self, chair: Chair) -> Text {
-  (_, some(rest)) = @screen().cut_text("Chair {chair.number} ") else panic("it isn't asked about")
-  rest.cut(' ').0
+  lines = page_in(@frame()).answer_lines()
+  lines.first_where(line => line.label == "Chair {chair.number}")?.middle
+    else panic("it isn't asked about")
 }
 
 test "a face that's made out as the power returns is shown for a second" {
@@ -1015,7 +1009,7 @@ fn sight_on(drawn: Drawing, tile: Tile) -> Sight? {
 fn look_on(frame: Frame) -> Look {
   // The naming screen has no beam, and its `??` mean something else.
   if frame.text().contains("Who sits where?") { return Look { sights: Map() } }
-  drawn = Drawing { rows: copy Drawing(frame).rows[1..] }
+  drawn = room_in(frame)
   seen = room.floor.filter_map(tile => sight_on(drawn, tile).map(sight => (tile, sight)))
   Look { sights: Map.of_pairs(seen) }
 }
