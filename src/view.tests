@@ -1,70 +1,20 @@
-// These play the game by its keys, in a Session, which runs the view with no terminal.
+// These play the game by its keys.
 import ./app { hosting }
-import ./games { Drawing, caption_of, page_in, page_of, room_in, room_of, title_of }
+import ./games { Drawing, caption_of, page_in, page_of, room_in, room_of }
 import ./guests { Scene }
 import ./look { Look, Sight }
 import ./party { Party, planned, twin_of }
-import ./replay { Replay }
+import ./players {
+  Move, Moves, Player, at_briefing, backspace, dark_key_count, down, keys_in_the_dark, left, right,
+  tab, up,
+}
 import ./room { Tile }
 import ./round { story_of }
-
-const left = "\x1b[D"
-const right = "\x1b[C"
-const up = "\x1b[A"
-const down = "\x1b[B"
-const backspace = "\x7f"
-const tab = "\t"
-
-type Player { app: App, session: ui.Session }
-
-fn at_briefing(seed: Int) -> Player {
-  var player = Player { app: App(seed), session: ui.Session.new((80, 24)) }
-  _ = player.screen()
-  player
-}
-
-// A player whose round has just begun.
-fn Player.new(seed: Int) -> Player {
-  var player = at_briefing(seed)
-  player.press("\r")
-  player
-}
-
-fn Player.frame(edit self) -> Frame {
-  @session.render((edit provider) => with ui.View = edit provider { show(edit @app) })
-}
-
-fn Player.screen(edit self) -> Text { @frame().text() }
-
-// The keys come just after whatever was drawn last.
-fn Player.press(edit self, keys: Str) {
-  @session.advance(1us)
-  @session.send_keys(keys)
-  _ = @screen()
-}
-
-fn Player.wait(edit self, time: Duration) {
-  for _ in 0..time.ms() / round.tick_time.ms() {
-    @session.advance(round.tick_time)
-    _ = @screen()
-  }
-}
-
-// Lets the rest of the blackout and the last look go by, without drawing them.
-fn Player.wait_for_power(edit self) {
-  while @app.stage is :dark | :last_look(_) { @app.tick() }
-  _ = @screen()
-}
 
 // The keys that name the guest in each chair, and then the thief.
 fn right_answer(truth: Scene) -> Text {
   seated = Chair.all.flat_map(chair => truth.guests_at(chair.tile))
   (seated + [truth.thief]).map(guest => "{guest.initial}").join("")
-}
-
-fn Player.replay(self) -> Replay {
-  :verdict(_, replay) = @app.stage else panic("there's no replay yet")
-  replay
 }
 
 test "the arrows, the digits and Space turn the beam" {
@@ -271,12 +221,6 @@ fn Twins.look_the_same_after(edit self, keys: Str) -> Bool {
   @one.frame_after(keys).runs() == @other.frame_after(keys).runs()
 }
 
-fn Player.frame_after(edit self, keys: Str) -> Frame {
-  if not keys.is_empty() { @press(keys) }
-  @session.advance(round.tick_time)
-  @frame()
-}
-
 test "two evenings that a sweep can't tell apart look the same until the verdict" {
   var twins = Twins(each(0, 2))  // With these seeds, some guests end in other chairs.
   for keys in ["", "\r ", "p", "c", "p", "c"] { expect twins.look_the_same_after(keys) }
@@ -285,34 +229,6 @@ test "two evenings that a sweep can't tell apart look the same until the verdict
   for key in "abcdefa".chars { expect twins.look_the_same_after("{key}") }
   expect not twins.look_the_same_after("\r")
 }
-
-// A key, and the ticks that go by before the next one.
-data Move { key: KeyNumber, ticks: MoveTicks }
-type KeyNumber = Int where 0 <= it < dark_key_count
-type MoveTicks = Int where 0 <= it <= 24
-type Moves = List<Move> where it.size <= 10
-
-const dark_key_count = 17
-
-const keys_in_the_dark: [Str; dark_key_count] = [
-  left,
-  right,
-  " ",
-  "1",
-  "2",
-  "3",
-  "4",
-  "5",
-  "6",
-  "7",
-  "8",
-  "0",
-  "a",
-  "d",
-  "e0",
-  "p",
-  tab,
-]
 
 fn Twins.have_the_same_look(self) -> Bool { @one.app.round.look == @other.app.round.look }
 
@@ -464,11 +380,6 @@ fn having_typed(keys: Str) -> Player {
   player
 }
 
-// The first letter of what each line shows, with ▶ before the current one.
-fn Player.form(edit self) -> Text {
-  page_in(@frame()).answer_lines().map(line => line.mark + line.last[..1]).join("")
-}
-
 // Presses Backspace once for each of the forms.
 fn expect_backspaces(keys: Str, forms: [Str]) {
   var player = having_typed(keys)
@@ -603,48 +514,12 @@ test "the first Dinner party is planned from the seed itself" (seed: Int) {
   expect story_of(App(seed).round) == story_of(round.Round(planned(seed, 3)))
 }
 
-// Plays on until the game's clock shows this time since Enter, without drawing.
-fn Player.play_until(edit self, time: Duration) {
-  while round.tick_time * @app.round.tick < time {
-    expect @app.stage is :dark
-    @app.tick()
-  }
-}
-
-fn Player.press_at(edit self, time: Duration, keys: Str) {
-  @play_until(time)
-  @press(keys)
-}
-
 // A player of seed 7's first Dinner party, who sweeps from the start and then presses these keys.
 fn sweeping_until(time: Duration, keys: Str) -> Player {
   var player = Player(7)
   player.press(" ")
   player.press_at(time, keys)
   player
-}
-
-fn Player.degrees_at(edit self, time: Duration) -> Int {
-  @play_until(time)
-  15 * @app.round.heading()
-}
-
-fn Player.title_at(edit self, time: Duration) -> Text {
-  @play_until(time)
-  title_of(@app)
-}
-
-fn Player.mark_at(edit self, time: Duration) -> Tile? {
-  @play_until(time)
-  mark = @app.steering.mark()
-  expect room_of(@app).marks() == if mark is some(tile) { [tile] } else { [] }
-  mark
-}
-
-fn Player.expect_result(edit self, time: Duration, degrees: Int, result: Str) {
-  expect @title_at(time - round.tick_time) == "Dining room: checking"
-  expect @title_at(time) == "Dining room: {result}"
-  expect @degrees_at(time) == degrees and @mark_at(time) is none
 }
 
 test "Tab swings back to a doubt, stays until it's settled, and sweeps on" {
