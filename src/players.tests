@@ -46,17 +46,34 @@ pub const keys_in_the_dark: [Str; dark_key_count] = [
 
 pub data Player { app: App, session: ui.Session }
 
-pub fn at_briefing(seed: Int) -> Player {
+// Each stage of the game, and the dark on a terminal that's too small.
+pub type Place = briefing | dark | paused | last_look | naming | replay | small_terminal
+
+// A player of this seed's first Dinner party, who has just come to the place without steering.
+pub fn Player.new(seed: Int, at: Place = :dark) -> Player {
   var player = Player { app: App(seed), session: ui.Session.new((80, 24)) }
+  _ = player.screen()
+  if at is :briefing { return player }
+  player.press("\r")
+  if at is :paused { player.press("p") }
+  if at is :last_look { player.play_until(54s) }
+  if at is :naming | :replay { player.wait_for_power() }
+  if at is :replay { player.press("abcdefa\r") }
+  if at is :small_terminal { player.session.resize((60, 20)) }
   _ = player.screen()
   player
 }
 
-// A player whose round has just begun.
-pub fn Player.new(seed: Int) -> Player {
-  var player = at_briefing(seed)
-  player.press("\r")
-  player
+// These two set up a test in one line, as in `Player(seed: 7).sweeping_until(2.4s).after(tab)`.
+pub fn Player.after(take self, keys: Str) -> Player {
+  @press(keys)
+  self
+}
+
+pub fn Player.sweeping_until(take self, time: Duration) -> Player {
+  @press(" ")
+  @play_until(time)
+  self
 }
 
 // The keys come a microsecond after whatever was drawn last. The naming screen needs that, since it

@@ -5,8 +5,8 @@ import ./guests { Scene }
 import ./look { Look, Sight }
 import ./party { Party, planned, twin_of }
 import ./players {
-  Move, Moves, Player, at_briefing, backspace, dark_key_count, down, keys_in_the_dark, left, right,
-  tab, up,
+  Move, Moves, Player, Place, backspace, dark_key_count, down, keys_in_the_dark, left, right, tab,
+  up,
 }
 import ./room { Tile }
 import ./round { story_of }
@@ -18,7 +18,7 @@ fn right_answer(truth: Scene) -> Text {
 }
 
 test "the arrows, the digits and Space turn the beam" {
-  var player = Player(1)
+  var player = Player(seed: 1)
   for (keys, heading) in [(right, 1), (left, 0), (left, 23), ("3", 6), (" ", 16)] {
     player.press(keys)
     player.wait(1s)
@@ -27,7 +27,7 @@ test "the arrows, the digits and Space turn the beam" {
 }
 
 test "a silhouette becomes a face when the beam rests on it" {
-  var player = Player(1)
+  var player = Player(seed: 1)
   player.press("2")
   player.wait(500ms)
   expect player.screen().contains("▟▙") and not player.screen().contains("It's")
@@ -37,7 +37,7 @@ test "a silhouette becomes a face when the beam rests on it" {
 }
 
 test "the clock runs, but not while the terminal is too small" {
-  var player = Player(1)
+  var player = Player(seed: 1)
   player.wait(2s)
   expect player.screen().contains("Power in 52s")
   player.session.resize((79, 24))
@@ -48,7 +48,7 @@ test "the clock runs, but not while the terminal is too small" {
 }
 
 test "a screen of any size can be drawn, and q quits it" (columns: u8, rows: u8) {
-  var player = Player(1)
+  var player = Player(seed: 1)
   player.session.resize((Int(columns), Int(rows)))
   _ = player.screen()
   player.press("q")
@@ -56,7 +56,7 @@ test "a screen of any size can be drawn, and q quits it" (columns: u8, rows: u8)
 }
 
 test "clouds spread over the floor, and a letter picks one out" {
-  var player = Player(1)
+  var player = Player(seed: 1)
   player.wait(1200ms)
   expect player.screen().contains("a a a") and player.screen().contains("b b b")
   player.press("a")
@@ -66,8 +66,7 @@ test "clouds spread over the floor, and a letter picks one out" {
 }
 
 test "when the power returns, letters name the guests in turn" {
-  var player = Player(1)
-  player.wait_for_power()
+  var player = Player(seed: 1, at: :naming)
   expect player.screen().contains("The power is back!") and player.screen().count("______") == 7
   player.press("fEdcba")
   expect player.screen().contains("Who has the brooch?") and player.screen().count("______") == 1
@@ -78,8 +77,7 @@ test "when the power returns, letters name the guests in turn" {
 }
 
 test "the right answer is flawless, and Enter waits for the whole of it" {
-  var player = Player(each(0..5))
-  player.wait_for_power()
+  var player = Player(seed: each(0..5), at: :naming)
   keys = right_answer(player.app.round.truth())
   player.press(keys[..6] + "\r")
   expect player.app.stage is :naming(_)
@@ -89,8 +87,7 @@ test "the right answer is flawless, and Enter waits for the whole of it" {
 }
 
 test "two swapped guests and the wrong thief are marked wrong" {
-  var player = Player(1)
-  player.wait_for_power()
+  var player = Player(seed: 1, at: :naming)
   truth = player.app.round.truth()
   keys = right_answer(truth)
   innocent = if truth.thief == :ada { "b" } else { "a" }
@@ -100,7 +97,7 @@ test "two swapped guests and the wrong thief are marked wrong" {
 }
 
 test "the replay draws each guest where they really were, and stops at the end" {
-  var player = Player(2), lived = List<Scene>()
+  var player = Player(seed: 2), lived = List<Scene>()
   player.press(" ")
   while player.app.stage is :dark {
     lived.push(player.app.round.truth())
@@ -126,9 +123,7 @@ test "the replay draws each guest where they really were, and stops at the end" 
 }
 
 test "the replay can be paused, stepped and started again" {
-  var player = Player(1)
-  player.wait_for_power()
-  player.press("abcdefa\r")
+  var player = Player(seed: 1, at: :replay)
   player.wait(1s)
   player.press(" ")
   player.wait(1s)
@@ -142,7 +137,7 @@ test "the replay can be paused, stepped and started again" {
 }
 
 test "the briefing shows the roll call and all the rules, and the clock waits for Enter" {
-  var player = at_briefing(1)
+  var player = Player(seed: 1, at: :briefing)
   player.wait(2s)
   expect player.app.round.tick == 0 and player.screen().contains("who sits where.")
   drawn = room_in(player.frame())
@@ -152,7 +147,7 @@ test "the briefing shows the roll call and all the rules, and the clock waits fo
 }
 
 test "the evening that's chosen is kept for the next case, which is a new one" {
-  var player = at_briefing(1)
+  var player = Player(seed: 1, at: :briefing)
   player.press(right)
   expect player.screen().contains("▶ Pandemonium")
   player.press(right + "\r")
@@ -164,7 +159,7 @@ test "the evening that's chosen is kept for the next case, which is a new one" {
 }
 
 test "p stops the clock until it's pressed again" {
-  var player = Player(1)
+  var player = Player(seed: 1)
   player.press("p")
   player.wait(2s)
   expect player.app.round.tick == 0 and player.screen().contains("Paused")
@@ -174,7 +169,7 @@ test "p stops the clock until it's pressed again" {
 }
 
 test "n gives up a case only while it's paused, and nothing of it is left in the next" {
-  var player = Player(1)
+  var player = Player(seed: 1)
   first = player.app.round.truth()
   player.wait(1s)
   player.press("n")
@@ -186,7 +181,7 @@ test "n gives up a case only while it's paused, and nothing of it is left in the
 }
 
 test "no keys break the game, at any stage" (seed: u8, choices: List<u8>) {
-  var player = at_briefing(seed)
+  var player = Player(seed, at: :briefing)
   for choice in choices.first_items(40) {
     events = player.session.active_events()
     if choice % 8 == 7 {
@@ -201,19 +196,16 @@ test "no keys break the game, at any stage" (seed: u8, choices: List<u8>) {
   }
 }
 
-// A player at the briefing for this party.
-fn invited_to(party: Party) -> Player {
-  var player = at_briefing(0)
-  player.app = hosting(party)
-  player
-}
-
 // Two players, who press the same keys at the same times, at parties that look alike in silhouette.
 type Twins { one: Player, other: Player }
 
 fn Twins.new(seed: Int) -> Twins {
   party = planned(seed, 6)
-  Twins { one: invited_to(party), other: invited_to(twin_of(party)) }
+  player = Player(seed: 0, at: :briefing)
+  Twins {
+    one: Player { ..player, app: hosting(party) },
+    other: Player { ..player, app: hosting(twin_of(party)) },
+  }
 }
 
 // Presses the keys and lets a tick go by. Then it compares the screens, colors and all.
@@ -289,7 +281,7 @@ test "0 doesn't give away where a guest has gone unseen" {
 }
 
 test "pressing a chair's number twice doesn't reverse the next sweep" {
-  var player = Player(1)
+  var player = Player(seed: 1)
   for keys in ["8", "8"] {
     player.press(keys)
     player.wait(1s)
@@ -301,8 +293,7 @@ test "pressing a chair's number twice doesn't reverse the next sweep" {
 }
 
 test "Backspace erases on a terminal that sends it as Ctrl-H" {
-  var player = Player(1)
-  player.wait_for_power()
+  var player = Player(seed: 1, at: :naming)
   player.press("abcdefa\x08")
   expect player.screen().count("______") == 1
 }
@@ -318,7 +309,7 @@ test "a key that terminals send in two ways does the same in both" {
   )
 
   screens = ["", usual, other].map(keys => {
-    var player = Player(1)
+    var player = Player(seed: 1)
     if is_naming {
       player.wait_for_power()
       player.press("abcdefa")
@@ -331,7 +322,7 @@ test "a key that terminals send in two ways does the same in both" {
 }
 
 test "with Caps Lock on, P pauses and goes on, and N gives a new case where n does" {
-  var player = Player(7)
+  var player = Player(seed: 7)
   first = player.app.round.truth()
   player.press("P")
   player.wait(2s)
@@ -348,22 +339,8 @@ test "with Caps Lock on, P pauses and goes on, and N gives a new case where n do
   expect player.app.stage is :briefing and player.app.round.truth() != second
 }
 
-type Place = briefing | dark | paused | last_look | naming | replay | small_terminal
-
-fn player_at(place: Place) -> Player {
-  if place is :briefing { return at_briefing(7) }
-  var player = Player(7)
-  if place is :paused { player.press("p") }
-  if place is :last_look { player.play_until(54s) }
-  if place is :naming | :replay { player.wait_for_power() }
-  if place is :replay { player.press("abcdefa\r") }
-  if place is :small_terminal { player.session.resize((60, 20)) }
-  _ = player.screen()
-  player
-}
-
 test "each capital does just what its small letter does, all through the game" {
-  player = player_at(each(Place.all))
+  player = Player(seed: 7, at: each(Place.all))
   differing = "abcdefghijklmnopqrstuvwxyz".char_list().filter(letter => {
     var small = copy player, capital = copy player
     small.frame_after("{letter}").runs() != capital.frame_after("{letter.upper_ascii()}").runs()
@@ -373,38 +350,34 @@ test "each capital does just what its small letter does, all through the game" {
   expect differing == []
 }
 
-// A player who's asked about chairs 1, 2, 3, 4, 6 and 8 and the brooch, and has pressed these keys.
-fn having_typed(keys: Str) -> Player {
-  var player = player_at(:naming)
-  player.press(keys)
-  player
-}
-
 // Presses Backspace once for each of the forms.
-fn expect_backspaces(keys: Str, forms: [Str]) {
-  var player = having_typed(keys)
+fn Player.expect_backspaces(edit self, forms: [Str]) {
   for form in forms {
-    player.press(backspace)
-    expect player.form() == form
+    @press(backspace)
+    expect @form() == form
   }
 }
 
 test "Backspace takes back the names that were just typed, and then does nothing" {
-  expect_backspaces("abc", ["AB▶_____", "A▶______", "▶_______", "▶_______"])
+  var player = Player(seed: 7, at: :naming).after("abc")
+  player.expect_backspaces(["AB▶_____", "A▶______", "▶_______", "▶_______"])
 }
 
 test "Backspace goes by when a line was named, and not by where it is" {
-  expect having_typed("6d1a").form() == "A▶___D__"
-  expect_backspaces("6d1a", ["▶____D__", "____▶___"])
+  var player = Player(seed: 7, at: :naming).after("6d1a")
+  expect player.form() == "A▶___D__"
+  player.expect_backspaces(["▶____D__", "____▶___"])
 }
 
 test "Backspace doesn't bring back a name that was moved" {
-  expect having_typed("aba").form() == "_BA▶____"
-  expect_backspaces("aba", ["_B▶_____", "_▶______"])
+  var player = Player(seed: 7, at: :naming).after("aba")
+  expect player.form() == "_BA▶____"
+  player.expect_backspaces(["_B▶_____", "_▶______"])
 }
 
 test "Backspace on a line that has a name erases just that one" {
-  expect_backspaces("abc1", ["▶_BC____", "_B▶_____"])
+  var player = Player(seed: 7, at: :naming).after("abc1")
+  player.expect_backspaces(["▶_BC____", "_B▶_____"])
 }
 
 // The roll call's letter for each chair in turn, with [ for an empty one.
@@ -421,25 +394,23 @@ fn Player.play_to_replay(edit self) -> List<Scene> {
   @replay().film.map(each => each.truth())
 }
 
-fn having_chosen(arrows: Str) -> Player {
-  var player = at_briefing(7)
-  player.press(arrows)
-  player
-}
-
 test "looking through the evenings doesn't lose Dinner party's case" {
-  var player = having_chosen(each("", right + left, right.repeat(3))), direct = at_briefing(7)
+  var player = Player(seed: 7, at: :briefing).after(each("", right + left, right.repeat(3)))
+  var direct = Player(seed: 7, at: :briefing)
   expect player.roll_call() == "DFE[C[BA"
   expect player.play_to_replay() == direct.play_to_replay()
 }
 
 test "Pandemonium has the same case from either side" {
-  var one = having_chosen(right), other = having_chosen(left + left)
+  var one = Player(seed: 7, at: :briefing).after(right)
+  var other = Player(seed: 7, at: :briefing).after(left + left)
   expect one.play_to_replay() == other.play_to_replay()
 }
 
 test "a new case is the same, however and wherever the one before was played" {
-  var one = at_briefing(7), other = having_chosen(left), first = having_chosen(right)
+  var one = Player(seed: 7, at: :briefing)
+  var other = Player(seed: 7, at: :briefing).after(left)
+  var first = Player(seed: 7, at: :briefing).after(right)
   one.press("\rpn" + right)
   _ = other.play_to_replay()
   other.press("n" + left)
@@ -477,7 +448,7 @@ fn Player.run(edit self, errand: Errand) {
 
 // Gives up each case at once, and then takes the shortest way to the evening.
 fn story_by_shortcut(seed: Int, new_cases: Int, steps_right: Int) -> List<Scene> {
-  var player = at_briefing(seed)
+  var player = Player(seed, at: :briefing)
   player.press("\rpn".repeat(new_cases) + ["", right, left][steps_right.floor_mod(3)])
   story_of(player.app.round)
 }
@@ -487,7 +458,7 @@ test "every route to an evening and a number of new cases has one case" (
   route: Errands,
 ) {
   set_time_limit(120s)
-  var player = at_briefing(seed), new_cases = 0, steps_right = 0
+  var player = Player(seed, at: :briefing), new_cases = 0, steps_right = 0
   for errand in route {
     player.run(errand)
     if errand is :go_left { steps_right -= 1 }
@@ -514,16 +485,8 @@ test "the first Dinner party is planned from the seed itself" (seed: Int) {
   expect story_of(App(seed).round) == story_of(round.Round(planned(seed, 3)))
 }
 
-// A player of seed 7's first Dinner party, who sweeps from the start and then presses these keys.
-fn sweeping_until(time: Duration, keys: Str) -> Player {
-  var player = Player(7)
-  player.press(" ")
-  player.press_at(time, keys)
-  player
-}
-
 test "Tab swings back to a doubt, stays until it's settled, and sweeps on" {
-  var player = sweeping_until(2.4s, tab)
+  var player = Player(seed: 7).sweeping_until(2.4s).after(tab)
   expect player.degrees_at(2.4s) == 0 and player.screen().contains("Nobody in the beam.")
   expect player.mark_at(2.4s) == Tile { x: -7, y: -4 }
   expect player.degrees_at(2.8s) == 300
@@ -542,25 +505,26 @@ test "Tab marks the latest doubt, or the latest that could be the guest who's fo
     ("d", Tile { x: 3, y: -7 }, 4.6s, 45, "Dmitri, empty-handed"),
   )
 
-  var player = sweeping_until(3.3s, keys + tab)
+  var player = Player(seed: 7).sweeping_until(3.3s).after(keys + tab)
   expect player.mark_at(3.3s) == mark
   player.expect_result(end, degrees, result)
 }
 
 test "with nothing to check, the beam goes on as it was" {
-  var player = sweeping_until(3.3s, "c" + tab)
+  var player = Player(seed: 7).sweeping_until(3.3s).after("c" + tab)
   expect player.title_at(3.3s) == "Dining room: nothing to check"
   expect player.degrees_at(3.4s) == 150
   expect player.title_at(5.2s) == "Dining room: nothing to check"
   expect player.title_at(5.3s) == "Dining room"
 
-  var swinging = Player(7)
+  var swinging = Player(seed: 7)
   swinging.press("3" + tab)
   expect swinging.degrees_at(1s) == 90
 }
 
 test "a doubt can be marked a second after it was shown, though the figure may be gone" {
-  var player = sweeping_until(4s, tab), late = sweeping_until(4.1s, tab)
+  var player = Player(seed: 7).sweeping_until(4s).after(tab)
+  var late = Player(seed: 7).sweeping_until(4.1s).after(tab)
   expect player.mark_at(4s) == Tile { x: 7, y: -2 }
   player.expect_result(5.1s, 75, "lost them")
   expect player.degrees_at(5.2s) == 90
@@ -568,7 +532,7 @@ test "a doubt can be marked a second after it was shown, though the figure may b
 }
 
 test "when a huddle parts, the mark goes with the topmost" {
-  var player = sweeping_until(15.2s, tab)
+  var player = Player(seed: 7).sweeping_until(15.2s).after(tab)
   expect player.mark_at(15.2s) == Tile { x: 6, y: 5 }
   expect player.app.round.truth().guests_at(Tile { x: 6, y: 5 }).size == 2
   expect player.mark_at(15.6s) == Tile { x: 6, y: 4 }
@@ -577,7 +541,7 @@ test "when a huddle parts, the mark goes with the topmost" {
 }
 
 test "a check doesn't wait for the face of a silhouette that's no doubt" {
-  var player = having_chosen(left)
+  var player = Player(seed: 7, at: :briefing).after(left)
   player.press("\r ")
   player.press_at(7.9s, tab)
   mark = Tile { x: 2, y: -7 }
@@ -596,7 +560,7 @@ test "Tab, Space, an arrow or a chair's number ends a check with no result" {
     ("5", [285, 270, 255, 240, 225, 210, 195, 180, 180]),
   )
 
-  var player = sweeping_until(2.4s, tab)
+  var player = Player(seed: 7).sweeping_until(2.4s).after(tab)
   player.press_at(2.9s, key)
   expect player.title_at(2.9s) == "Dining room"
   for i, degrees in path {
@@ -606,7 +570,7 @@ test "Tab, Space, an arrow or a chair's number ends a check with no result" {
 }
 
 test "following a guest leaves a check running" {
-  var player = sweeping_until(2.4s, tab)
+  var player = Player(seed: 7).sweeping_until(2.4s).after(tab)
   player.press_at(2.9s, "b")
   player.expect_result(3.4s, 300, "Ada, empty-handed")
 }
@@ -623,7 +587,7 @@ fn Player.freeze(edit self, by_pausing: Bool) {
 
 test "a pause or a small terminal freezes a doubt, a check and its result" {
   by_pausing = each(true, false)
-  var player = sweeping_until(2.4s, "")
+  var player = Player(seed: 7).sweeping_until(2.4s)
   player.freeze(by_pausing)
   player.press(tab)
   player.play_until(2.9s)
@@ -635,7 +599,7 @@ test "a pause or a small terminal freezes a doubt, a check and its result" {
 }
 
 test "light that has already fallen on a face counts, and a still beam stays still" {
-  var player = Player(7)
+  var player = Player(seed: 7)
   player.press(tab)
   expect player.title_at(0s) == "Dining room: nothing to check" and player.degrees_at(14s) == 0
   player.press("2")
@@ -646,7 +610,8 @@ test "light that has already fallen on a face counts, and a still beam stays sti
 }
 
 test "a check ends when the power returns, and nothing of it reaches the next case" {
-  var player = sweeping_until(53.9s, tab), plain = sweeping_until(53.9s, "")
+  var player = Player(seed: 7).sweeping_until(53.9s).after(tab)
+  var plain = Player(seed: 7).sweeping_until(53.9s)
   expect player.title_at(53.9s) == "Dining room: checking"
   expect player.title_at(54s) == "Dining room" and player.mark_at(54s) is none
   player.wait_for_power()
@@ -661,14 +626,14 @@ test "a check ends when the power returns, and nothing of it reaches the next ca
 }
 
 test "Tab does nothing outside the dark" {
-  var player = player_at(each(Place.all.filter(place => place != :dark)))
+  var player = Player(seed: 7, at: each(Place.all.filter(place => place != :dark)))
   before = copy player.app
   player.press(tab)
   expect player.app == before
 }
 
 test "the briefing and the line of keys teach Tab, and Space stops a check" {
-  var player = at_briefing(7)
+  var player = Player(seed: 7, at: :briefing)
   expect player.screen().contains("Tab swings back")
   expect page_of(player.app).text(0, 20, 32) == "╰{"─".repeat(30)}╯"
   player.press("\r")
@@ -681,20 +646,13 @@ test "the briefing and the line of keys teach Tab, and Space stops a check" {
   expect player.screen().lines()[23].trim() == keys
 }
 
-// A player of seed 7's first Dinner party, who presses these keys as it begins.
-fn beginning_with(keys: Str) -> Player {
-  var player = Player(7)
-  player.press(keys)
-  player
-}
-
 fn Player.expect_stop(edit self, time: Duration, degrees: Int) {
   expect @degrees_at(time - round.tick_time) != degrees
   expect @degrees_at(time) == degrees and @degrees_at(time + 1s) == degrees
 }
 
 test "0 swings to the guest who's followed, marks nothing, and doesn't hurry their face" {
-  var player = beginning_with("e0")
+  var player = Player(seed: 7).after("e0")
   for tick in 0..=20 {
     time = round.tick_time * tick
     expect player.degrees_at(time) == min(15 * tick, 90)
@@ -705,28 +663,29 @@ test "0 swings to the guest who's followed, marks nothing, and doesn't hurry the
 }
 
 test "after 0, a sweep goes the way that it turned the beam" {
-  var player = beginning_with("b0")
+  var player = Player(seed: 7).after("b0")
   expect player.degrees_at(0.1s) == 345 and player.degrees_at(0.6s) == 270
   player.press_at(0.8s, " ")
   expect player.degrees_at(0.9s) == 255 and player.degrees_at(1.9s) == 105
 }
 
 test "0 goes clockwise to a guest who's opposite, and stays still for one who's ahead" {
-  var opposite = beginning_with("c0"), ahead = beginning_with("d0")
+  var opposite = Player(seed: 7).after("c0"), ahead = Player(seed: 7).after("d0")
   expect opposite.degrees_at(0.1s) == 15
   opposite.expect_stop(1.2s, 180)
   expect ahead.degrees_at(0.1s) == 0 and ahead.degrees_at(1s) == 0
 }
 
 test "0 ends a sweep, unless nobody is followed" {
-  var player = sweeping_until(0.4s, "a0"), plain = sweeping_until(0.4s, "0")
+  var player = Player(seed: 7).sweeping_until(0.4s).after("a0")
+  var plain = Player(seed: 7).sweeping_until(0.4s).after("0")
   expect player.degrees_at(0.4s) == 60 and player.degrees_at(0.5s) == 45
   player.expect_stop(1.1s, 315)
   expect plain.degrees_at(0.5s) == 75
 }
 
 test "0 aims at where the guest is as it's pressed, and doesn't chase them" {
-  var player = sweeping_until(2.4s, tab)
+  var player = Player(seed: 7).sweeping_until(2.4s).after(tab)
   player.press_at(3.5s, "a0")
   expect player.app.round.truth().place(:ada) == Tile { x: -7, y: -3 }
   expect player.degrees_at(3.5s) == 315 and player.degrees_at(3.6s) == 300
@@ -735,7 +694,8 @@ test "0 aims at where the guest is as it's pressed, and doesn't chase them" {
 }
 
 test "0 ends a check with no result, unless nobody is followed" {
-  var player = sweeping_until(2.4s, tab), plain = sweeping_until(2.4s, tab)
+  var player = Player(seed: 7).sweeping_until(2.4s).after(tab)
+  var plain = Player(seed: 7).sweeping_until(2.4s).after(tab)
   player.press_at(3.2s, "a0")
   for time in [3.2s, 3.3s, 3.4s, 3.5s] {
     expect player.mark_at(time) is none and player.title_at(time) == "Dining room"
@@ -757,19 +717,19 @@ test "another 0 or a key that steers replaces the swing, and a change of guest d
     (left, 0.3s, 15),
   )
 
-  var player = beginning_with("e0")
+  var player = Player(seed: 7).after("e0")
   expect player.degrees_at(0.2s) == 30
   player.press(keys)
   player.expect_stop(end, degrees)
 }
 
 test "0 in a pause leaves the beam where it was" {
-  var player = beginning_with("ep0p")
+  var player = Player(seed: 7).after("ep0p")
   expect player.degrees_at(0.1s) == 0 and player.degrees_at(1s) == 0
 }
 
 test "0 does nothing outside the dark" {
-  var player = player_at(each(Place.all.filter(place => place != :dark)))
+  var player = Player(seed: 7, at: each(Place.all.filter(place => place != :dark)))
   player.app.followed = :edith
   before = copy player.app
   player.press("0")
@@ -778,7 +738,7 @@ test "0 does nothing outside the dark" {
 
 test "the line of keys teaches 0 in the dark alone, and fits in 80 columns" {
   place = each(Place.briefing, :dark, :paused, :last_look, :naming, :replay)
-  var player = player_at(place)
+  var player = Player(seed: 7, at: place)
   keys = player.screen().lines()[23].trim()
   expect keys.ends_with("Tab check  a-f follow  0 find  p pause  q quit") == (place is :dark)
   expect keys.contains("0 find") == (place is :dark)
@@ -793,7 +753,7 @@ fn Player.could_be(edit self, chair: Chair) -> Text {
 }
 
 test "a face that's made out as the power returns is shown for a second" {
-  var player = sweeping_until(52s, "8")
+  var player = Player(seed: 7).sweeping_until(52s).after("8")
   player.play_until(53.9s)
   expect caption_of(player.app).contains("ABCDEF?")
   for _ in 0..10 {
@@ -808,7 +768,7 @@ test "a face that's made out as the power returns is shown for a second" {
 }
 
 test "no face gains light in the last look" {
-  var player = sweeping_until(52.7s, "8")
+  var player = Player(seed: 7).sweeping_until(52.7s).after("8")
   player.play_until(54s)
   for _ in 0..10 {
     expect room_of(player.app).picture(Chair.northwest.tile) == "▟▙"
@@ -820,7 +780,7 @@ test "no face gains light in the last look" {
 }
 
 test "the last look is drawn as the dark is, with no clock, no result and no key but q" {
-  var player = Player(7)
+  var player = Player(seed: 7)
   player.press_at(53s, each("", "c") + tab)
   expect player.title_at(53.9s) == "Dining room: nothing to check"
   expect player.title_at(54s) == "Dining room"
@@ -834,14 +794,14 @@ test "the last look is drawn as the dark is, with no clock, no result and no key
 }
 
 test "q quits in the last look" {
-  var player = player_at(:last_look)
+  var player = Player(seed: 7, at: :last_look)
   player.wait(500ms)
   player.press("q")
   expect player.session.has_quit()
 }
 
 test "the last look waits while the terminal is too small" {
-  var player = player_at(:last_look)
+  var player = Player(seed: 7, at: :last_look)
   player.wait(500ms)
   last_look = player.frame().runs()
   player.session.resize((79, 24))
@@ -857,7 +817,7 @@ test "the last look waits while the terminal is too small" {
 }
 
 test "the replay still ends at 54.0, after 90 steps" {
-  var player = player_at(:replay)
+  var player = Player(seed: 7, at: :replay)
   player.press(right.repeat(89))
   expect player.replay().round().tick == 534
   player.press(right)
@@ -892,9 +852,7 @@ fn look_on(frame: Frame) -> Look {
 // Makes the moves so that they end with the blackout, while an onlooker keeps a notebook of their
 // own from the screen and a watch. After every tick, the game's has to be the same.
 fn expect_as_onlooker(seed: Int, moves: [Move]) {
-  var player = Player(seed)
-  player.press(" ")
-  player.play_until(54s - round.tick_time * moves.sum(move => move.ticks))
+  var player = Player(seed).sweeping_until(54s - round.tick_time * moves.sum(move => move.ticks))
   var notebook = copy player.app.round.notebook
   for move in moves {
     player.press(keys_in_the_dark[move.key])
@@ -927,7 +885,7 @@ test "the notebook knows just what the screen showed, all through a blackout" {
 }
 
 test "keys that were meant for the dark write no names" {
-  var player = sweeping_until(53.9s, "")
+  var player = Player(seed: 7).sweeping_until(53.9s)
   last_look = player.frame_after("").runs()
   for tenth in 1..=9 {
     player.wait(round.tick_time)
@@ -943,7 +901,7 @@ test "keys that were meant for the dark write no names" {
 }
 
 test "keys that are still waiting when the naming screen is due write no names" {
-  var player = sweeping_until(53.9s, "")
+  var player = Player(seed: 7).sweeping_until(53.9s)
   while not player.screen().contains("Who sits where?") {
     player.session.send_keys("a3")
     player.session.advance(round.tick_time)
@@ -965,9 +923,7 @@ test "no keys in the second before the naming screen change anything, then or la
   keys: List<LateKey>,
 ) {
   set_time_limit(120s)
-  var player = Player(seed)
-  player.press(" ")
-  player.play_until(53.9s)
+  var player = Player(seed).sweeping_until(53.9s)
   player.wait(round.tick_time)
   var idle = copy player
   for tenth in 0..=11 {
@@ -983,20 +939,18 @@ test "no keys in the second before the naming screen change anything, then or la
 }
 
 test "question marks go past an empty chair, and may touch another figure" {
-  drawn = room_of(sweeping_until(48.6s, "").app)
+  drawn = room_of(Player(seed: 7).sweeping_until(48.6s).app)
   expect drawn.picture(Tile { x: 7, y: 1 }) == "▟▙" and drawn.picture(Chair.east.tile) == "[]"
   expect drawn.picture(Tile { x: 7, y: 2 }) == "??"
 
-  var player = Player(3)
-  player.press(" ")
-  player.play_until(10.4s)
+  var player = Player(seed: 3).sweeping_until(10.4s)
   crowded = room_of(player.app)
   expect room.all_tiles.filter(tile => crowded.picture(tile) == "??")
     == [Tile { x: 5, y: 4 }, Tile { x: 6, y: 5 }]
 }
 
 test "a gauge isn't full before the face shows" {
-  var player = Player(7)
+  var player = Player(seed: 7)
   for (time, caption) in [
     (0.1s, "Dmitri ━───────"),
     (0.4s, "Dmitri ━━━━────"),
@@ -1009,11 +963,11 @@ test "a gauge isn't full before the face shows" {
 }
 
 test "a turn or a swing that never moved the beam doesn't reverse the next sweep" {
-  var player = beginning_with(each("81", left + "1", "b0d0"))
+  var player = Player(seed: 7).after(each("81", left + "1", "b0d0"))
   player.press_at(1s, " ")
   expect player.degrees_at(1.1s) == 15
 
-  var turned = beginning_with("8")
+  var turned = Player(seed: 7).after("8")
   turned.press_at(0.5s, "18")
   turned.press_at(1s, " ")
   expect turned.degrees_at(1.1s) == 300
@@ -1021,6 +975,6 @@ test "a turn or a swing that never moved the beam doesn't reverse the next sweep
 
 test "Space during an unfinished turn or swing sweeps that way, though the beam hasn't moved" {
   (key, time, degrees) = each((left, 0.2s, 330), ("8", 0.4s, 300))
-  var player = beginning_with(key + " ")
+  var player = Player(seed: 7).after(key + " ")
   expect player.degrees_at(0.1s) == 345 and player.degrees_at(time) == degrees
 }
