@@ -3,6 +3,7 @@ import sockets { FakeSignals }
 import system { FakeEnv, FakeLog, FakeStdin, FakeStdout }
 import unix { FakeTerminal }
 import extra/tui
+import ./players { any_answer, enter }
 
 with Env = FakeEnv.new(),
   Log = FakeLog.new(),
@@ -14,7 +15,7 @@ with Env = FakeEnv.new(),
 test "q quits, and the terminal is put back" {
   // If the q were lost, the program would rightly keep running.
   run_as_written()
-  Stdin.after(1s, "\r")
+  Stdin.after(1s, enter)
   Stdin.after(2s, "q")
   expect main() == 0 and Terminal.mode is :normal
   expect Stdout.out.contains("Dining room")
@@ -34,11 +35,11 @@ test "Q quits at every stage, and on a terminal that's too small" with Env = wit
   set_time_limit(120s)
   (size, keys, time, last_keys, shown) = each(
     ((80, 24), " ", 2s, " ", "Your roll call"),
-    ((80, 24), "\r", 2s, " ", "Space stop"),
-    ((80, 24), "\r", 2s, "p", "Paused."),
-    ((80, 24), "\r", 54.5s, " ", "The power is coming back…"),
-    ((80, 24), "\r", 56.1s, "a", "The power is back!"),
-    ((80, 24), "\r", 56.1s, "abcdefa\r", "of 6 seats right."),
+    ((80, 24), enter, 2s, " ", "Space stop"),
+    ((80, 24), enter, 2s, "p", "Paused."),
+    ((80, 24), enter, 54.5s, " ", "The power is coming back…"),
+    ((80, 24), enter, 56.1s, "a", "The power is back!"),
+    ((80, 24), enter, 56.1s, any_answer + enter, "of 6 seats right."),
     ((60, 20), " ", 2s, " ", "at least 80 by 24"),
   )
 
@@ -72,8 +73,8 @@ test "it says so if there's no terminal" {
 test "a whole case is played, with the power back after 55 seconds" {
   run_as_written()
   set_time_limit(120s)
-  Stdin.after(1s, "\r ")
-  Stdin.after(56.1s, "abcdefa\r")
+  Stdin.after(1s, enter + " ")
+  Stdin.after(56.1s, any_answer + enter)
   Stdin.after(57s, "q")
   expect main() == 0
   expect Stdout.out.contains("The power is back!") and Stdout.out.contains("of 6 seats right.")
@@ -103,7 +104,7 @@ test "with no seed, each run draws its own" {
 test "the naming screen takes keys from 55.0, and no sooner" with Env = with_seed_7() {
   run_as_written()
   set_time_limit(120s)
-  Stdin.after(1.05s, "\r")  // The clock beats ten times a second from the start, so 0.0 is at 1s.
+  Stdin.after(1.05s, enter)  // The clock beats ten times a second from the start, so 0.0 is at 1s.
   Stdin.after(55.99s, "b")
   Stdin.after(56.01s, "a")
   Stdin.after(57s, "q")

@@ -15,6 +15,11 @@ pub const up = "\x1b[A"
 pub const down = "\x1b[B"
 pub const backspace = "\x7f"
 pub const tab = "\t"
+pub const enter = "\r"
+
+// Names a different guest for each of the six chairs, and Ada for the brooch. That fills in any
+// case's answer, for a test that doesn't care whether it's right.
+pub const any_answer = "abcdefa"
 
 // A key, and the ticks that go by before the next one.
 pub data Move { key: KeyNumber, ticks: MoveTicks }
@@ -54,11 +59,11 @@ pub fn Player.new(seed: Int, at: Place = :dark) -> Player {
   var player = Player { app: App(seed), session: ui.Session.new((80, 24)) }
   _ = player.screen()
   if at is :briefing { return player }
-  player.press("\r")
+  player.press(enter)
   if at is :paused { player.press("p") }
   if at is :last_look { player.play_until(54s) }
   if at is :naming | :replay { player.wait_for_power() }
-  if at is :replay { player.press("abcdefa\r") }
+  if at is :replay { player.press(any_answer + enter) }
   if at is :small_terminal { player.session.resize((60, 20)) }
   _ = player.screen()
   player

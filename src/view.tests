@@ -5,8 +5,8 @@ import ./guests { Scene }
 import ./look { Look, Sight }
 import ./party { Party, planned, twin_of }
 import ./players {
-  Move, Moves, Player, Place, backspace, dark_key_count, down, keys_in_the_dark, left, right, tab,
-  up,
+  Move, Moves, Player, Place, any_answer, backspace, dark_key_count, down, enter, keys_in_the_dark,
+  left, right, tab, up,
 }
 import ./room { Tile }
 import ./round { story_of }
@@ -79,9 +79,9 @@ test "when the power returns, letters name the guests in turn" {
 test "the right answer is flawless, and Enter waits for the whole of it" {
   var player = Player(seed: each(0..5), at: :naming)
   keys = right_answer(player.app.round.truth())
-  player.press(keys[..6] + "\r")
+  player.press(keys[..6] + enter)
   expect player.app.stage is :naming(_)
-  player.press(keys[6..] + "\r")
+  player.press(keys[6..] + enter)
   expect player.screen().contains("A flawless case!") and player.screen().count("✓") == 7
   expect player.screen().contains("{player.app.round.truth().thief.title} sighs")
 }
@@ -91,7 +91,7 @@ test "two swapped guests and the wrong thief are marked wrong" {
   truth = player.app.round.truth()
   keys = right_answer(truth)
   innocent = if truth.thief == :ada { "b" } else { "a" }
-  player.press("{keys[1..2]}{keys[..1]}{keys[2..6]}{innocent}\r")
+  player.press("{keys[1..2]}{keys[..1]}{keys[2..6]}{innocent}" + enter)
   expect player.screen().contains("4 of 6 seats") and player.screen().count("✗") == 3
   expect player.screen().contains("{truth.thief.title} slips away")
 }
@@ -106,7 +106,7 @@ test "the replay draws each guest where they really were, and stops at the end" 
 
   lived.push(player.app.round.truth())
   player.wait_for_power()
-  player.press("abcdefa\r")
+  player.press(any_answer + enter)
   for tick in 0..=round.last_tick by 2 {
     expect player.replay().round().truth() == lived[tick]
     drawn = room_in(player.frame())
@@ -150,10 +150,10 @@ test "the evening that's chosen is kept for the next case, which is a new one" {
   var player = Player(seed: 1, at: :briefing)
   player.press(right)
   expect player.screen().contains("▶ Pandemonium")
-  player.press(right + "\r")
+  player.press(right + enter)
   first = player.app.round.truth()
   player.wait_for_power()
-  player.press("abcdefa\rn")
+  player.press(any_answer + enter + "n")
   expect player.screen().contains("▶ Quiet supper")
   expect player.app.round.tick == 0 and player.app.round.truth() != first
 }
@@ -176,7 +176,7 @@ test "n gives up a case only while it's paused, and nothing of it is left in the
   expect player.app.stage is :dark and player.app.round.tick == 10
   player.press("apn")
   expect player.app.stage is :briefing and player.app.round.truth() != first
-  player.press("\r")
+  player.press(enter)
   expect player.app.film.map(each => each.tick) == [0] and player.app.followed is none
 }
 
@@ -186,7 +186,7 @@ test "no keys break the game, at any stage" (seed: u8, choices: List<u8>) {
     events = player.session.active_events()
     if choice % 8 == 7 {
       player.wait_for_power()
-      player.press("abcdefa")
+      player.press(any_answer)
     } else {
       player.session.send_event(events[choice / 8 % events.size])
       player.wait(round.tick_time)
@@ -215,18 +215,18 @@ fn Twins.look_the_same_after(edit self, keys: Str) -> Bool {
 
 test "two evenings that a sweep can't tell apart look the same until the verdict" {
   var twins = Twins(each(0, 2))  // With these seeds, some guests end in other chairs.
-  for keys in ["", "\r ", "p", "c", "p", "c"] { expect twins.look_the_same_after(keys) }
+  for keys in ["", enter + " ", "p", "c", "p", "c"] { expect twins.look_the_same_after(keys) }
   while twins.one.app.stage is not :naming(_) { expect twins.look_the_same_after("") }
   expect twins.one.app.round.truth().places != twins.other.app.round.truth().places
-  for key in "abcdefa".chars { expect twins.look_the_same_after("{key}") }
-  expect not twins.look_the_same_after("\r")
+  for key in any_answer.chars { expect twins.look_the_same_after("{key}") }
+  expect not twins.look_the_same_after(enter)
 }
 
 fn Twins.have_the_same_look(self) -> Bool { @one.app.round.look == @other.app.round.look }
 
 test "two evenings look the same until the beam tells them apart" (seed: u8, moves: Moves) {
   var twins = Twins(seed)
-  expect twins.look_the_same_after("\r")
+  expect twins.look_the_same_after(enter)
   for move in moves {
     is_same = twins.look_the_same_after(keys_in_the_dark[move.key])
 
@@ -246,7 +246,7 @@ test "two evenings look the same until the beam tells them apart" (seed: u8, mov
 test "a check looks the same in two evenings until the beam tells them apart" {
   (seed, start) = (each(0, 2), each(50, 200, 350))
   var twins = Twins(seed)
-  expect twins.look_the_same_after("\r ")
+  expect twins.look_the_same_after(enter + " ")
   for _ in 0..start {
     twins.one.app.tick()
     twins.other.app.tick()
@@ -266,7 +266,7 @@ test "a check looks the same in two evenings until the beam tells them apart" {
 
 test "0 doesn't give away where a guest has gone unseen" {
   var twins = Twins(each(0, 2))
-  expect twins.look_the_same_after("\r ")
+  expect twins.look_the_same_after(enter + " ")
   while twins.one.app.round.time_left() > 2s {
     twins.one.app.tick()
     twins.other.app.tick()
@@ -294,7 +294,7 @@ test "pressing a chair's number twice doesn't reverse the next sweep" {
 
 test "Backspace erases on a terminal that sends it as Ctrl-H" {
   var player = Player(seed: 1, at: :naming)
-  player.press("abcdefa\x08")
+  player.press(any_answer + "\x08")
   expect player.screen().count("______") == 1
 }
 
@@ -304,7 +304,7 @@ test "a key that terminals send in two ways does the same in both" {
     (false, right, "\x1bOC"),
     (true, up, "\x1bOA"),
     (true, down, "\x1bOB"),
-    (true, "\r", "\x1bOM"),
+    (true, enter, "\x1bOM"),
     (true, backspace, "\x08"),
   )
 
@@ -312,7 +312,7 @@ test "a key that terminals send in two ways does the same in both" {
     var player = Player(seed: 1)
     if is_naming {
       player.wait_for_power()
-      player.press("abcdefa")
+      player.press(any_answer)
     }
 
     player.frame_after(keys).text()
@@ -333,9 +333,9 @@ test "with Caps Lock on, P pauses and goes on, and N gives a new case where n do
   player.press("PN")
   second = player.app.round.truth()
   expect player.app.stage is :briefing and second != first
-  player.press("\r")
+  player.press(enter)
   player.wait_for_power()
-  player.press("ABCDEFA\rN")
+  player.press(any_answer.upper_ascii() + enter + "N")
   expect player.app.stage is :briefing and player.app.round.truth() != second
 }
 
@@ -388,9 +388,9 @@ fn Player.roll_call(edit self) -> Text {
 
 // Plays from the briefing to the replay, and returns what that shows at each tick.
 fn Player.play_to_replay(edit self) -> List<Scene> {
-  @press("\r")
+  @press(enter)
   @wait_for_power()
-  @press("abcdefa\r")
+  @press(any_answer + enter)
   @replay().film.map(each => each.truth())
 }
 
@@ -411,7 +411,7 @@ test "a new case is the same, however and wherever the one before was played" {
   var one = Player(seed: 7, at: :briefing)
   var other = Player(seed: 7, at: :briefing).after(left)
   var first = Player(seed: 7, at: :briefing).after(right)
-  one.press("\rpn" + right)
+  one.press(enter + "pn" + right)
   _ = other.play_to_replay()
   other.press("n" + left)
   expect one.screen().contains("▶ Pandemonium") and other.screen().contains("▶ Pandemonium")
@@ -424,7 +424,7 @@ type Errand = go_left | go_right | idle | give_up(Move) | finish(Move)
 type Errands = List<Errand> where it.size <= 8
 
 fn Player.begin_with(edit self, move: Move) {
-  @press("\r" + keys_in_the_dark[move.key])
+  @press(enter + keys_in_the_dark[move.key])
   for _ in 0..move.ticks { @app.tick() }
   if @app.stage is :paused { @press("p") }
 }
@@ -441,7 +441,7 @@ fn Player.run(edit self, errand: Errand) {
     :finish(move) => {
       @begin_with(move)
       @wait_for_power()
-      @press("abcdefa\rn")
+      @press(any_answer + enter + "n")
     }
   }
 }
@@ -449,7 +449,7 @@ fn Player.run(edit self, errand: Errand) {
 // Gives up each case at once, and then takes the shortest way to the evening.
 fn story_by_shortcut(seed: Int, new_cases: Int, steps_right: Int) -> List<Scene> {
   var player = Player(seed, at: :briefing)
-  player.press("\rpn".repeat(new_cases) + ["", right, left][steps_right.floor_mod(3)])
+  player.press((enter + "pn").repeat(new_cases) + ["", right, left][steps_right.floor_mod(3)])
   story_of(player.app.round)
 }
 
@@ -542,7 +542,7 @@ test "when a huddle parts, the mark goes with the topmost" {
 
 test "a check doesn't wait for the face of a silhouette that's no doubt" {
   var player = Player(seed: 7, at: :briefing).after(left)
-  player.press("\r ")
+  player.press(enter + " ")
   player.press_at(7.9s, tab)
   mark = Tile { x: 2, y: -7 }
   expect player.mark_at(7.9s) == mark
@@ -619,7 +619,7 @@ test "a check ends when the power returns, and nothing of it reaches the next ca
   expect player.frame().runs() == plain.frame().runs()
   expect player.app.stage is :naming(_) and player.mark_at(54s) is none
   expect player.frame_after(tab).runs() == plain.frame_after("").runs()
-  player.press("abcdefa\rn\r")
+  player.press(any_answer + enter + "n" + enter)
   expect player.title_at(0s) == "Dining room"
   player.press(tab)
   expect player.title_at(0s) == "Dining room: nothing to check"
@@ -636,7 +636,7 @@ test "the briefing and the line of keys teach Tab, and Space stops a check" {
   var player = Player(seed: 7, at: :briefing)
   expect player.screen().contains("Tab swings back")
   expect page_of(player.app).text(0, 20, 32) == "╰{"─".repeat(30)}╯"
-  player.press("\r")
+  player.press(enter)
   keys = "←→ turn  1-8 aim  Space sweep  Tab check  a-f follow  0 find  p pause  q quit"
   expect player.screen().lines()[23].trim() == keys
   player.press_at(14s, "2")
@@ -890,7 +890,7 @@ test "keys that were meant for the dark write no names" {
   for tenth in 1..=9 {
     player.wait(round.tick_time)
     if tenth == 1 { player.press("a03b0") }
-    if tenth == 9 { player.press("pn" + tab + " " + down + "\r") }
+    if tenth == 9 { player.press("pn" + tab + " " + down + enter) }
     expect player.frame().runs() == last_look and player.degrees_at(54s) == 180
   }
 
@@ -910,7 +910,7 @@ test "keys that are still waiting when the naming screen is due write no names" 
   expect player.form() == "▶_______"
 }
 
-const naming_keys_too: [Str; 8] = [up, down, backspace, "\r", "b", "F", "n", "abcdefa\r"]
+const naming_keys_too: [Str; 8] = [up, down, backspace, enter, "b", "F", "n", any_answer + enter]
 
 // A key of the dark or of the naming screen, the tenth of a second after 54.0 in which it's
 // pressed, and whether the game is too busy to handle it before the next.
