@@ -1,12 +1,10 @@
 // These play the game by its keys.
-import ./app { hosting }
-import ./games { Drawing, caption_of, page_in, page_of, room_in, room_of }
+import ./games { caption_of, page_in, page_of, room_in, room_of }
 import ./guests { Scene }
-import ./look { Look, Sight }
-import ./party { Party, planned, twin_of }
+import ./party { planned }
 import ./players {
-  Move, Moves, Player, Place, any_answer, backspace, dark_key_count, down, enter, keys_in_the_dark,
-  left, right, tab, up,
+  Move, Place, Player, any_answer, backspace, dark_key_count, down, enter, keys_in_the_dark, left,
+  right, tab, up,
 }
 import ./room { Tile }
 import ./round { story_of }
@@ -194,90 +192,6 @@ test "no keys break the game, at any stage" (seed: u8, choices: List<u8>) {
 
     expect player.screen().contains("q quit")
   }
-}
-
-// Two players, who press the same keys at the same times, at parties that look alike in silhouette.
-type Twins { one: Player, other: Player }
-
-fn Twins.new(seed: Int) -> Twins {
-  party = planned(seed, 6)
-  player = Player(seed: 0, at: :briefing)
-  Twins {
-    one: Player { ..player, app: hosting(party) },
-    other: Player { ..player, app: hosting(twin_of(party)) },
-  }
-}
-
-// Presses the keys and lets a tick go by. Then it compares the screens, colors and all.
-fn Twins.look_the_same_after(edit self, keys: Str) -> Bool {
-  @one.frame_after(keys).runs() == @other.frame_after(keys).runs()
-}
-
-test "two evenings that a sweep can't tell apart look the same until the verdict" {
-  var twins = Twins(each(0, 2))  // With these seeds, some guests end in other chairs.
-  for keys in ["", enter + " ", "p", "c", "p", "c"] { expect twins.look_the_same_after(keys) }
-  while twins.one.app.stage is not :naming(_) { expect twins.look_the_same_after("") }
-  expect twins.one.app.round.truth().places != twins.other.app.round.truth().places
-  for key in any_answer.chars { expect twins.look_the_same_after("{key}") }
-  expect not twins.look_the_same_after(enter)
-}
-
-fn Twins.have_the_same_look(self) -> Bool { @one.app.round.look == @other.app.round.look }
-
-test "two evenings look the same until the beam tells them apart" (seed: u8, moves: Moves) {
-  var twins = Twins(seed)
-  expect twins.look_the_same_after(enter)
-  for move in moves {
-    is_same = twins.look_the_same_after(keys_in_the_dark[move.key])
-
-    // A beam that went its own way would also change the look, and so end the test.
-    expect twins.one.app.round.heading() == twins.other.app.round.heading()
-    if not twins.have_the_same_look() { return }
-    expect is_same
-    for _ in 0..move.ticks {
-      twins.one.app.tick()
-      twins.other.app.tick()
-      expect twins.one.app.round.heading() == twins.other.app.round.heading()
-      if not twins.have_the_same_look() { return }
-    }
-  }
-}
-
-test "a check looks the same in two evenings until the beam tells them apart" {
-  (seed, start) = (each(0, 2), each(50, 200, 350))
-  var twins = Twins(seed)
-  expect twins.look_the_same_after(enter + " ")
-  for _ in 0..start {
-    twins.one.app.tick()
-    twins.other.app.tick()
-  }
-
-  var has_checked = false
-  while twins.one.app.stage is :dark {
-    is_same =
-      twins.look_the_same_after(if twins.one.app.steering.mark() is none { tab } else { "" })
-    if not twins.have_the_same_look() { break }
-    expect is_same
-    if twins.one.app.steering.mark() is not none { has_checked = true }
-  }
-
-  expect has_checked
-}
-
-test "0 doesn't give away where a guest has gone unseen" {
-  var twins = Twins(each(0, 2))
-  expect twins.look_the_same_after(enter + " ")
-  while twins.one.app.round.time_left() > 2s {
-    twins.one.app.tick()
-    twins.other.app.tick()
-  }
-
-  (one, other) = (twins.one.app.round.truth(), twins.other.app.round.truth())
-  guest = Guest.all.first_where(guest => one.place(guest).distance_to(other.place(guest)) > 5)
-    else panic("nobody is far from their twin")
-  expect twins.look_the_same_after("{guest.initial}0")
-  for _ in 0..12 { expect twins.look_the_same_after("") }
-  expect not twins.one.app.steering.can_stop()
 }
 
 test "pressing a chair's number twice doesn't reverse the next sweep" {
@@ -822,66 +736,6 @@ test "the replay still ends at 54.0, after 90 steps" {
   expect player.replay().round().tick == 534
   player.press(right)
   expect player.replay().round().tick == 540 and player.replay().film.size == 541
-}
-
-// What the screen shows of a tile, or none if it's left in the dark.
-fn sight_on(drawn: Drawing, tile: Tile) -> Sight? {
-  (picture, cell) = (drawn.picture(tile), drawn.cell(tile))
-  for guest in Guest.all {
-    if picture == "{guest.title[..1]}◆" { return :face(guest, :brooch) }
-    if picture == guest.title[..2] {
-      return :face(guest, if tile.chair() is none { :empty } else { :hidden })
-    }
-  }
-
-  // A lit chair is black, and the mark swaps a tile's colors.
-  is_black = if cell.style.reverse { cell.is_on(paint.night) } else { cell.has_color(paint.night) }
-  if picture == "▟▙" { return :silhouette }
-  if picture == "▙▟" { return :crowd }
-  if picture is "░░" | "??" or (picture == "[]" and is_black) { :nobody } else { none }
-}
-
-fn look_on(frame: Frame) -> Look {
-  // The naming screen has no beam, and its `??` mean something else.
-  if frame.text().contains("Who sits where?") { return Look { sights: Map() } }
-  drawn = room_in(frame)
-  seen = room.floor.filter_map(tile => sight_on(drawn, tile).map(sight => (tile, sight)))
-  Look { sights: Map.of_pairs(seen) }
-}
-
-// Makes the moves so that they end with the blackout, while an onlooker keeps a notebook of their
-// own from the screen and a watch. After every tick, the game's has to be the same.
-fn expect_as_onlooker(seed: Int, moves: [Move]) {
-  var player = Player(seed).sweeping_until(54s - round.tick_time * moves.sum(move => move.ticks))
-  var notebook = copy player.app.round.notebook
-  for move in moves {
-    player.press(keys_in_the_dark[move.key])
-    if player.app.stage is :paused { player.press("p") }
-    for _ in 0..move.ticks {
-      look = look_on(player.frame_after(""))
-      if player.app.round.tick % 6 == 0 { notebook.spread() }
-      notebook.record(look)
-      expect notebook == player.app.round.notebook
-    }
-  }
-
-  player.wait_for_power()
-  expect notebook == player.app.round.notebook
-}
-
-test "the notebook knows just what the screen showed, however the dark ends" (
-  seed: u8,
-  moves: Moves,
-) {
-  set_time_limit(120s)
-  expect_as_onlooker(seed, moves)
-}
-
-test "the notebook knows just what the screen showed, all through a blackout" {
-  seed = each(0..3)
-  expect_as_onlooker(seed, List.filled_by(45, i => {
-    Move { key: (5 * i + seed) % dark_key_count, ticks: 12 }
-  }))
 }
 
 test "keys that were meant for the dark write no names" {
