@@ -1,4 +1,5 @@
-// These play whole blackouts with many checks. view.tests has the keys, and single examples.
+// These play whole blackouts with many checks. play/tab_key.tests and play/zero_key.tests have the
+// keys, and single examples.
 import random
 import ./app { App, Evening }
 import ./games { begun }

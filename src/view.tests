@@ -1,5 +1,5 @@
 // These play the game by its keys.
-import ./games { caption_of, page_in, page_of, room_in, room_of }
+import ./games { caption_of, page_in, room_in, room_of }
 import ./guests { Scene }
 import ./party { planned }
 import ./players {
@@ -13,15 +13,6 @@ import ./round { story_of }
 fn right_answer(truth: Scene) -> Text {
   seated = Chair.all.flat_map(chair => truth.guests_at(chair.tile))
   (seated + [truth.thief]).map(guest => "{guest.initial}").join("")
-}
-
-test "the arrows, the digits and Space turn the beam" {
-  var player = Player(seed: 1)
-  for (keys, heading) in [(right, 1), (left, 0), (left, 23), ("3", 6), (" ", 16)] {
-    player.press(keys)
-    player.wait(1s)
-    expect player.app.round.heading() == heading
-  }
 }
 
 test "a silhouette becomes a face when the beam rests on it" {
@@ -192,18 +183,6 @@ test "no keys break the game, at any stage" (seed: u8, choices: List<u8>) {
 
     expect player.screen().contains("q quit")
   }
-}
-
-test "pressing a chair's number twice doesn't reverse the next sweep" {
-  var player = Player(seed: 1)
-  for keys in ["8", "8"] {
-    player.press(keys)
-    player.wait(1s)
-  }
-
-  player.press(" ")
-  player.wait(200ms)
-  expect player.app.round.heading() == 19
 }
 
 test "Backspace erases on a terminal that sends it as Ctrl-H" {
@@ -399,266 +378,6 @@ test "the first Dinner party is planned from the seed itself" (seed: Int) {
   expect story_of(App(seed).round) == story_of(round.Round(planned(seed, 3)))
 }
 
-test "Tab swings back to a doubt, stays until it's settled, and sweeps on" {
-  var player = Player(seed: 7).sweeping_until(2.4s).after(tab)
-  expect player.degrees_at(2.4s) == 0 and player.screen().contains("Nobody in the beam.")
-  expect player.mark_at(2.4s) == Tile { x: -7, y: -4 }
-  expect player.degrees_at(2.8s) == 300
-  expect player.mark_at(2.9s) == Tile { x: -7, y: -4 }
-  expect player.mark_at(3s) == Tile { x: -7, y: -3 }
-  player.expect_result(3.4s, 300, "Ada, empty-handed")
-  expect not player.app.round.notebook.suspects.has(:ada)
-  expect player.degrees_at(3.5s) == 315 and player.degrees_at(3.6s) == 330
-  expect player.title_at(5.3s) == "Dining room: Ada, empty-handed"
-  expect player.title_at(5.4s) == "Dining room"
-}
-
-test "Tab marks the latest doubt, or the latest that could be the guest who's followed" {
-  (keys, mark, end, degrees, result) = each(
-    ("", Tile { x: 7, y: -2 }, 4.4s, 60, "Edith, empty-handed"),
-    ("d", Tile { x: 3, y: -7 }, 4.6s, 45, "Dmitri, empty-handed"),
-  )
-
-  var player = Player(seed: 7).sweeping_until(3.3s).after(keys + tab)
-  expect player.mark_at(3.3s) == mark
-  player.expect_result(end, degrees, result)
-}
-
-test "with nothing to check, the beam goes on as it was" {
-  var player = Player(seed: 7).sweeping_until(3.3s).after("c" + tab)
-  expect player.title_at(3.3s) == "Dining room: nothing to check"
-  expect player.degrees_at(3.4s) == 150
-  expect player.title_at(5.2s) == "Dining room: nothing to check"
-  expect player.title_at(5.3s) == "Dining room"
-
-  var swinging = Player(seed: 7)
-  swinging.press("3" + tab)
-  expect swinging.degrees_at(1s) == 90
-}
-
-test "a doubt can be marked a second after it was shown, though the figure may be gone" {
-  var player = Player(seed: 7).sweeping_until(4s).after(tab)
-  var late = Player(seed: 7).sweeping_until(4.1s).after(tab)
-  expect player.mark_at(4s) == Tile { x: 7, y: -2 }
-  player.expect_result(5.1s, 75, "lost them")
-  expect player.degrees_at(5.2s) == 90
-  expect late.title_at(4.1s) == "Dining room: nothing to check"
-}
-
-test "when a huddle parts, the mark goes with the topmost" {
-  var player = Player(seed: 7).sweeping_until(15.2s).after(tab)
-  expect player.mark_at(15.2s) == Tile { x: 6, y: 5 }
-  expect player.app.round.truth().guests_at(Tile { x: 6, y: 5 }).size == 2
-  expect player.mark_at(15.6s) == Tile { x: 6, y: 4 }
-  expect player.app.round.look.sights[Tile { x: 5, y: 5 }] == :silhouette
-  player.expect_result(16.4s, 120, "Cora, with the brooch")
-}
-
-test "a check doesn't wait for the face of a silhouette that's no doubt" {
-  var player = Player(seed: 7, at: :briefing).after(left)
-  player.press(enter + " ")
-  player.press_at(7.9s, tab)
-  mark = Tile { x: 2, y: -7 }
-  expect player.mark_at(7.9s) == mark
-  expect player.degrees_at(8.4s) == 30 and player.app.round.look.sights[mark] == :nobody
-  player.expect_result(8.5s, 15, "Dmitri")
-  expect player.app.round.look.sights[Chair.north.tile] == :silhouette
-}
-
-test "Tab, Space, an arrow or a chair's number ends a check with no result" {
-  (key, path) = each(
-    (tab, [315, 330, 345, 0, 15, 30, 45, 60, 75]),
-    (" ", [300, 300, 300, 300, 300, 300, 300, 300, 300]),
-    (left, [285, 285, 285, 285, 285, 285, 285, 285, 285]),
-    (right, [315, 315, 315, 315, 315, 315, 315, 315, 315]),
-    ("5", [285, 270, 255, 240, 225, 210, 195, 180, 180]),
-  )
-
-  var player = Player(seed: 7).sweeping_until(2.4s).after(tab)
-  player.press_at(2.9s, key)
-  expect player.title_at(2.9s) == "Dining room"
-  for i, degrees in path {
-    time = 3s + round.tick_time * i
-    expect player.degrees_at(time) == degrees and player.title_at(time) == "Dining room"
-  }
-}
-
-test "following a guest leaves a check running" {
-  var player = Player(seed: 7).sweeping_until(2.4s).after(tab)
-  player.press_at(2.9s, "b")
-  player.expect_result(3.4s, 300, "Ada, empty-handed")
-}
-
-// Stops the game's clock for five real seconds, and presses Tab meanwhile.
-fn Player.freeze(edit self, by_pausing: Bool) {
-  if by_pausing { @press("p") } else { @session.resize((79, 24)) }
-  _ = @screen()
-  @press(tab)
-  @wait(5s)
-  if by_pausing { @press("p") } else { @session.resize((80, 24)) }
-  _ = @screen()
-}
-
-test "a pause or a small terminal freezes a doubt, a check and its result" {
-  by_pausing = each(true, false)
-  var player = Player(seed: 7).sweeping_until(2.4s)
-  player.freeze(by_pausing)
-  player.press(tab)
-  player.play_until(2.9s)
-  player.freeze(by_pausing)
-  player.expect_result(3.4s, 300, "Ada, empty-handed")
-  player.freeze(by_pausing)
-  expect player.title_at(5.3s) == "Dining room: Ada, empty-handed"
-  expect player.title_at(5.4s) == "Dining room"
-}
-
-test "light that has already fallen on a face counts, and a still beam stays still" {
-  var player = Player(seed: 7)
-  player.press(tab)
-  expect player.title_at(0s) == "Dining room: nothing to check" and player.degrees_at(14s) == 0
-  player.press("2")
-  player.press_at(14.7s, tab)
-  expect player.mark_at(14.7s) == Chair.northeast.tile
-  player.expect_result(15s, 45, "Felix")
-  expect player.degrees_at(15.1s) == 45 and player.degrees_at(16s) == 45
-}
-
-test "a check ends when the power returns, and nothing of it reaches the next case" {
-  var player = Player(seed: 7).sweeping_until(53.9s).after(tab)
-  var plain = Player(seed: 7).sweeping_until(53.9s)
-  expect player.title_at(53.9s) == "Dining room: checking"
-  expect player.title_at(54s) == "Dining room" and player.mark_at(54s) is none
-  player.wait_for_power()
-  plain.wait_for_power()
-  expect player.frame().runs() == plain.frame().runs()
-  expect player.app.stage is :naming(_) and player.mark_at(54s) is none
-  expect player.frame_after(tab).runs() == plain.frame_after("").runs()
-  player.press(any_answer + enter + "n" + enter)
-  expect player.title_at(0s) == "Dining room"
-  player.press(tab)
-  expect player.title_at(0s) == "Dining room: nothing to check"
-}
-
-test "Tab does nothing outside the dark" {
-  var player = Player(seed: 7, at: each(Place.all.filter(place => place != :dark)))
-  before = copy player.app
-  player.press(tab)
-  expect player.app == before
-}
-
-test "the briefing and the line of keys teach Tab, and Space stops a check" {
-  var player = Player(seed: 7, at: :briefing)
-  expect player.screen().contains("Tab swings back")
-  expect page_of(player.app).text(0, 20, 32) == "╰{"─".repeat(30)}╯"
-  player.press(enter)
-  keys = "←→ turn  1-8 aim  Space sweep  Tab check  a-f follow  0 find  p pause  q quit"
-  expect player.screen().lines()[23].trim() == keys
-  player.press_at(14s, "2")
-  player.press_at(14.7s, tab)
-  expect player.screen().lines()[23].trim() == keys.replace("sweep", "stop ")
-  player.press_at(15s, "")
-  expect player.screen().lines()[23].trim() == keys
-}
-
-fn Player.expect_stop(edit self, time: Duration, degrees: Int) {
-  expect @degrees_at(time - round.tick_time) != degrees
-  expect @degrees_at(time) == degrees and @degrees_at(time + 1s) == degrees
-}
-
-test "0 swings to the guest who's followed, marks nothing, and doesn't hurry their face" {
-  var player = Player(seed: 7).after("e0")
-  for tick in 0..=20 {
-    time = round.tick_time * tick
-    expect player.degrees_at(time) == min(15 * tick, 90)
-    expect player.title_at(time) == "Dining room" and player.mark_at(time) is none
-    expect player.screen().contains("It's Edith") == (time >= 1.2s)
-    expect player.app.followed == Guest.edith
-  }
-}
-
-test "after 0, a sweep goes the way that it turned the beam" {
-  var player = Player(seed: 7).after("b0")
-  expect player.degrees_at(0.1s) == 345 and player.degrees_at(0.6s) == 270
-  player.press_at(0.8s, " ")
-  expect player.degrees_at(0.9s) == 255 and player.degrees_at(1.9s) == 105
-}
-
-test "0 goes clockwise to a guest who's opposite, and stays still for one who's ahead" {
-  var opposite = Player(seed: 7).after("c0"), ahead = Player(seed: 7).after("d0")
-  expect opposite.degrees_at(0.1s) == 15
-  opposite.expect_stop(1.2s, 180)
-  expect ahead.degrees_at(0.1s) == 0 and ahead.degrees_at(1s) == 0
-}
-
-test "0 ends a sweep, unless nobody is followed" {
-  var player = Player(seed: 7).sweeping_until(0.4s).after("a0")
-  var plain = Player(seed: 7).sweeping_until(0.4s).after("0")
-  expect player.degrees_at(0.4s) == 60 and player.degrees_at(0.5s) == 45
-  player.expect_stop(1.1s, 315)
-  expect plain.degrees_at(0.5s) == 75
-}
-
-test "0 aims at where the guest is as it's pressed, and doesn't chase them" {
-  var player = Player(seed: 7).sweeping_until(2.4s).after(tab)
-  player.press_at(3.5s, "a0")
-  expect player.app.round.truth().place(:ada) == Tile { x: -7, y: -3 }
-  expect player.degrees_at(3.5s) == 315 and player.degrees_at(3.6s) == 300
-  expect player.degrees_at(4.2s) == 300
-  expect not player.app.round.look.sights.has(player.app.round.truth().place(:ada))
-}
-
-test "0 ends a check with no result, unless nobody is followed" {
-  var player = Player(seed: 7).sweeping_until(2.4s).after(tab)
-  var plain = Player(seed: 7).sweeping_until(2.4s).after(tab)
-  player.press_at(3.2s, "a0")
-  for time in [3.2s, 3.3s, 3.4s, 3.5s] {
-    expect player.mark_at(time) is none and player.title_at(time) == "Dining room"
-    expect player.degrees_at(time) == 300
-    expect player.app.round.look.sights.values().has(:face(:ada, :empty)) == (time >= 3.4s)
-  }
-
-  plain.press_at(3.2s, "0")
-  plain.expect_result(3.4s, 300, "Ada, empty-handed")
-}
-
-test "another 0 or a key that steers replaces the swing, and a change of guest doesn't" {
-  (keys, end, degrees) = each(
-    ("b", 0.6s, 90),
-    ("e", 0.6s, 90),
-    ("e0", 0.6s, 90),
-    ("b0", 1s, 270),
-    ("1", 0.4s, 0),
-    (left, 0.3s, 15),
-  )
-
-  var player = Player(seed: 7).after("e0")
-  expect player.degrees_at(0.2s) == 30
-  player.press(keys)
-  player.expect_stop(end, degrees)
-}
-
-test "0 in a pause leaves the beam where it was" {
-  var player = Player(seed: 7).after("ep0p")
-  expect player.degrees_at(0.1s) == 0 and player.degrees_at(1s) == 0
-}
-
-test "0 does nothing outside the dark" {
-  var player = Player(seed: 7, at: each(Place.all.filter(place => place != :dark)))
-  player.app.followed = :edith
-  before = copy player.app
-  player.press("0")
-  expect player.app == before
-}
-
-test "the line of keys teaches 0 in the dark alone, and fits in 80 columns" {
-  place = each(Place.briefing, :dark, :paused, :last_look, :naming, :replay)
-  var player = Player(seed: 7, at: place)
-  keys = player.screen().lines()[23].trim()
-  expect keys.ends_with("Tab check  a-f follow  0 find  p pause  q quit") == (place is :dark)
-  expect keys.contains("0 find") == (place is :dark)
-  expect keys.contains("a-f follow a guest") == (place is :paused | :replay)
-}
-
 // What the naming screen's "Could be" column has for a chair.
 fn Player.could_be(edit self, chair: Chair) -> Text {
   lines = page_in(@frame()).answer_lines()
@@ -814,21 +533,4 @@ test "a gauge isn't full before the face shows" {
     player.play_until(time)
     expect caption_of(player.app) == caption
   }
-}
-
-test "a turn or a swing that never moved the beam doesn't reverse the next sweep" {
-  var player = Player(seed: 7).after(each("81", left + "1", "b0d0"))
-  player.press_at(1s, " ")
-  expect player.degrees_at(1.1s) == 15
-
-  var turned = Player(seed: 7).after("8")
-  turned.press_at(0.5s, "18")
-  turned.press_at(1s, " ")
-  expect turned.degrees_at(1.1s) == 300
-}
-
-test "Space during an unfinished turn or swing sweeps that way, though the beam hasn't moved" {
-  (key, time, degrees) = each((left, 0.2s, 330), ("8", 0.4s, 300))
-  var player = Player(seed: 7).after(key + " ")
-  expect player.degrees_at(0.1s) == 345 and player.degrees_at(time) == degrees
 }
