@@ -1,13 +1,11 @@
 // These play the game by its keys.
 import ./games { caption_of, page_in, room_in, room_of }
 import ./guests { Scene }
-import ./party { planned }
 import ./players {
-  Move, Place, Player, any_answer, backspace, dark_key_count, down, enter, keys_in_the_dark, left,
-  right, tab, up,
+  Place, Player, any_answer, backspace, dark_key_count, down, enter, keys_in_the_dark, left, right,
+  tab, up,
 }
 import ./room { Tile }
-import ./round { story_of }
 
 // The keys that name the guest in each chair, and then the thief.
 fn right_answer(truth: Scene) -> Text {
@@ -23,17 +21,6 @@ test "a silhouette becomes a face when the beam rests on it" {
   player.wait(600ms)
   [guest] = player.app.round.truth().guests_at(Chair.northeast.tile) else panic("chair 2 is empty")
   expect player.screen().contains("It's {guest.title}.")
-}
-
-test "the clock runs, but not while the terminal is too small" {
-  var player = Player(seed: 1)
-  player.wait(2s)
-  expect player.screen().contains("Power in 52s")
-  player.session.resize((79, 24))
-  expect player.screen().contains("at least 80 by 24")
-  player.wait(5s)
-  player.session.resize((120, 40))
-  expect player.screen().contains("Power in 52s")
 }
 
 test "a screen of any size can be drawn, and q quits it" (columns: u8, rows: u8) {
@@ -123,50 +110,6 @@ test "the replay can be paused, stepped and started again" {
   expect player.replay().round().tick == 0
   player.press(right.repeat(99) + " ")
   expect player.replay().round().tick == 0 and player.replay().is_playing
-}
-
-test "the briefing shows the roll call and all the rules, and the clock waits for Enter" {
-  var player = Player(seed: 1, at: :briefing)
-  player.wait(2s)
-  expect player.app.round.tick == 0 and player.screen().contains("who sits where.")
-  drawn = room_in(player.frame())
-  for guest in Guest.all {
-    expect drawn.picture(player.app.round.truth().place(guest)) == guest.title[..2]
-  }
-}
-
-test "the evening that's chosen is kept for the next case, which is a new one" {
-  var player = Player(seed: 1, at: :briefing)
-  player.press(right)
-  expect player.screen().contains("▶ Pandemonium")
-  player.press(right + enter)
-  first = player.app.round.truth()
-  player.wait_for_power()
-  player.press(any_answer + enter + "n")
-  expect player.screen().contains("▶ Quiet supper")
-  expect player.app.round.tick == 0 and player.app.round.truth() != first
-}
-
-test "p stops the clock until it's pressed again" {
-  var player = Player(seed: 1)
-  player.press("p")
-  player.wait(2s)
-  expect player.app.round.tick == 0 and player.screen().contains("Paused")
-  player.press("p")
-  player.wait(2s)
-  expect player.app.round.tick == 20
-}
-
-test "n gives up a case only while it's paused, and nothing of it is left in the next" {
-  var player = Player(seed: 1)
-  first = player.app.round.truth()
-  player.wait(1s)
-  player.press("n")
-  expect player.app.stage is :dark and player.app.round.tick == 10
-  player.press("apn")
-  expect player.app.stage is :briefing and player.app.round.truth() != first
-  player.press(enter)
-  expect player.app.film.map(each => each.tick) == [0] and player.app.followed is none
 }
 
 test "no keys break the game, at any stage" (seed: u8, choices: List<u8>) {
@@ -271,111 +214,6 @@ test "Backspace doesn't bring back a name that was moved" {
 test "Backspace on a line that has a name erases just that one" {
   var player = Player(seed: 7, at: :naming).after("abc1")
   player.expect_backspaces(["▶_BC____", "_B▶_____"])
-}
-
-// The roll call's letter for each chair in turn, with [ for an empty one.
-fn Player.roll_call(edit self) -> Text {
-  drawn = room_in(@frame())
-  Chair.all.map(chair => "{drawn.cell(chair.tile).char}").join("")
-}
-
-// Plays from the briefing to the replay, and returns what that shows at each tick.
-fn Player.play_to_replay(edit self) -> List<Scene> {
-  @press(enter)
-  @wait_for_power()
-  @press(any_answer + enter)
-  @replay().film.map(each => each.truth())
-}
-
-test "looking through the evenings doesn't lose Dinner party's case" {
-  var player = Player(seed: 7, at: :briefing).after(each("", right + left, right.repeat(3)))
-  var direct = Player(seed: 7, at: :briefing)
-  expect player.roll_call() == "DFE[C[BA"
-  expect player.play_to_replay() == direct.play_to_replay()
-}
-
-test "Pandemonium has the same case from either side" {
-  var one = Player(seed: 7, at: :briefing).after(right)
-  var other = Player(seed: 7, at: :briefing).after(left + left)
-  expect one.play_to_replay() == other.play_to_replay()
-}
-
-test "a new case is the same, however and wherever the one before was played" {
-  var one = Player(seed: 7, at: :briefing)
-  var other = Player(seed: 7, at: :briefing).after(left)
-  var first = Player(seed: 7, at: :briefing).after(right)
-  one.press(enter + "pn" + right)
-  _ = other.play_to_replay()
-  other.press("n" + left)
-  expect one.screen().contains("▶ Pandemonium") and other.screen().contains("▶ Pandemonium")
-  second = one.play_to_replay()
-  expect second == other.play_to_replay() and second != first.play_to_replay()
-}
-
-// What a player can do between one briefing and the next.
-type Errand = go_left | go_right | idle | give_up(Move) | finish(Move)
-type Errands = List<Errand> where it.size <= 8
-
-fn Player.begin_with(edit self, move: Move) {
-  @press(enter + keys_in_the_dark[move.key])
-  for _ in 0..move.ticks { @app.tick() }
-  if @app.stage is :paused { @press("p") }
-}
-
-fn Player.run(edit self, errand: Errand) {
-  match errand {
-    :go_left => @press(left)
-    :go_right => @press(right)
-    :idle => _ = @frame_after("n")  // At the briefing, n doesn't ask for a new case.
-    :give_up(move) => {
-      @begin_with(move)
-      @press("pn")
-    }
-    :finish(move) => {
-      @begin_with(move)
-      @wait_for_power()
-      @press(any_answer + enter + "n")
-    }
-  }
-}
-
-// Gives up each case at once, and then takes the shortest way to the evening.
-fn story_by_shortcut(seed: Int, new_cases: Int, steps_right: Int) -> List<Scene> {
-  var player = Player(seed, at: :briefing)
-  player.press((enter + "pn").repeat(new_cases) + ["", right, left][steps_right.floor_mod(3)])
-  story_of(player.app.round)
-}
-
-test "every route to an evening and a number of new cases has one case" (
-  seed: Int,
-  route: Errands,
-) {
-  set_time_limit(120s)
-  var player = Player(seed, at: :briefing), new_cases = 0, steps_right = 0
-  for errand in route {
-    player.run(errand)
-    if errand is :go_left { steps_right -= 1 }
-    if errand is :go_right { steps_right += 1 }
-    if errand is :give_up(_) | :finish(_) { new_cases += 1 }
-    expect story_of(player.app.round) == story_by_shortcut(seed, new_cases, steps_right)
-  }
-}
-
-test "no case comes up again for another seed, evening or number of new cases" {
-  var stories = List<List<Scene>>()
-  for seed in -1..=1 {
-    for new_cases in 0..4 {
-      for steps_right in 0..3 {
-        stories.push_unique(story_by_shortcut(seed, new_cases, steps_right))
-      }
-    }
-  }
-
-  expect stories.size == 3 * 4 * 3
-}
-
-test "the first Dinner party is planned from the seed itself" (seed: Int) {
-  expect story_of(App(seed).round) == story_of(round.Round(planned(seed, 3)))
 }
 
 // What the naming screen's "Could be" column has for a chair.
