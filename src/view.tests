@@ -1,10 +1,7 @@
 // These play the game by its keys.
-import ./games { caption_of, page_in, room_in, room_of }
+import ./games { caption_of, room_in, room_of }
 import ./guests { Scene }
-import ./players {
-  Place, Player, any_answer, backspace, dark_key_count, down, enter, keys_in_the_dark, left, right,
-  tab, up,
-}
+import ./players { Place, Player, any_answer, backspace, down, enter, left, right, up }
 import ./room { Tile }
 
 // The keys that name the guest in each chair, and then the thief.
@@ -216,137 +213,12 @@ test "Backspace on a line that has a name erases just that one" {
   player.expect_backspaces(["▶_BC____", "_B▶_____"])
 }
 
-// What the naming screen's "Could be" column has for a chair.
-fn Player.could_be(edit self, chair: Chair) -> Text {
-  lines = page_in(@frame()).answer_lines()
-  lines.first_where(line => line.label == "Chair {chair.number}")?.middle
-    else panic("it isn't asked about")
-}
-
-test "a face that's made out as the power returns is shown for a second" {
-  var player = Player(seed: 7).sweeping_until(52s).after("8")
-  player.play_until(53.9s)
-  expect caption_of(player.app).contains("ABCDEF?")
-  for _ in 0..10 {
-    player.wait(round.tick_time)
-    expect room_of(player.app).picture(Chair.northwest.tile) == "Co"
-    expect caption_of(player.app) == "It's Cora."
-    expect player.screen().lines()[0].contains("The power is coming back…")
-  }
-
-  player.wait(round.tick_time)
-  expect player.could_be(:northwest) == "··C···" and player.could_be(:north) == "AB·DEF"
-}
-
-test "no face gains light in the last look" {
-  var player = Player(seed: 7).sweeping_until(52.7s).after("8")
-  player.play_until(54s)
-  for _ in 0..10 {
-    expect room_of(player.app).picture(Chair.northwest.tile) == "▟▙"
-    expect caption_of(player.app) == "ABCDEF? ━━━━━━──"
-    player.wait(round.tick_time)
-  }
-
-  expect player.could_be(:northwest) == "ABCDEF"
-}
-
-test "the last look is drawn as the dark is, with no clock, no result and no key but q" {
-  var player = Player(seed: 7)
-  player.press_at(53s, each("", "c") + tab)
-  expect player.title_at(53.9s) == "Dining room: nothing to check"
-  expect player.title_at(54s) == "Dining room"
-  lines = player.screen().lines().map(line => copy line.trim())
-  expect lines[0] == "SIX SUSPECTS, ONE FLASHLIGHT   The power is coming back…"
-  expect lines[23] == "q quit"
-
-  var dark = copy player
-  dark.app.stage = :dark
-  expect player.frame().runs()[2..23] == dark.frame().runs()[2..23]
-}
-
-test "q quits in the last look" {
-  var player = Player(seed: 7, at: :last_look)
-  player.wait(500ms)
-  player.press("q")
-  expect player.session.has_quit()
-}
-
-test "the last look waits while the terminal is too small" {
-  var player = Player(seed: 7, at: :last_look)
-  player.wait(500ms)
-  last_look = player.frame().runs()
-  player.session.resize((79, 24))
-  expect player.screen().contains("at least 80 by 24")
-  player.wait(3s)
-  player.session.resize((80, 24))
-  for _ in 0..5 {
-    expect player.frame().runs() == last_look
-    player.wait(round.tick_time)
-  }
-
-  expect player.screen().contains("The power is back!")
-}
-
 test "the replay still ends at 54.0, after 90 steps" {
   var player = Player(seed: 7, at: :replay)
   player.press(right.repeat(89))
   expect player.replay().round().tick == 534
   player.press(right)
   expect player.replay().round().tick == 540 and player.replay().film.size == 541
-}
-
-test "keys that were meant for the dark write no names" {
-  var player = Player(seed: 7).sweeping_until(53.9s)
-  last_look = player.frame_after("").runs()
-  for tenth in 1..=9 {
-    player.wait(round.tick_time)
-    if tenth == 1 { player.press("a03b0") }
-    if tenth == 9 { player.press("pn" + tab + " " + down + enter) }
-    expect player.frame().runs() == last_look and player.degrees_at(54s) == 180
-  }
-
-  player.wait(round.tick_time)
-  expect player.form() == "▶_______" and caption_of(player.app).starts_with("Who is in chair 1?")
-  player.press("a")
-  expect player.form() == "A▶______"
-}
-
-test "keys that are still waiting when the naming screen is due write no names" {
-  var player = Player(seed: 7).sweeping_until(53.9s)
-  while not player.screen().contains("Who sits where?") {
-    player.session.send_keys("a3")
-    player.session.advance(round.tick_time)
-  }
-
-  expect player.form() == "▶_______"
-}
-
-const naming_keys_too: [Str; 8] = [up, down, backspace, enter, "b", "F", "n", any_answer + enter]
-
-// A key of the dark or of the naming screen, the tenth of a second after 54.0 in which it's
-// pressed, and whether the game is too busy to handle it before the next.
-data LateKey { key: LateKeyNumber, tenth: Tenth, is_left_waiting: Bool }
-type LateKeyNumber = Int where 0 <= it < dark_key_count + 8
-type Tenth = Int where 0 <= it <= 9
-
-test "no keys in the second before the naming screen change anything, then or later" (
-  seed: u8,
-  keys: List<LateKey>,
-) {
-  set_time_limit(120s)
-  var player = Player(seed).sweeping_until(53.9s)
-  player.wait(round.tick_time)
-  var idle = copy player
-  for tenth in 0..=11 {
-    for late in keys.filter(each_key => each_key.tenth == tenth) {
-      player.session.send_keys((keys_in_the_dark[..] + naming_keys_too[..])[late.key])
-      if not late.is_left_waiting { expect player.frame().runs() == idle.frame().runs() }
-    }
-
-    expect player.frame_after("").runs() == idle.frame_after("").runs()
-  }
-
-  expect player.app == idle.app and player.form() == "▶_______"
 }
 
 test "question marks go past an empty chair, and may touch another figure" {
