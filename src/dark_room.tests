@@ -4,6 +4,7 @@ import ./app { App, Evening, hosting }
 import ./games { Drawing, caption_of, groups, play, room_of, shown_with }
 import ./notebook { notebook_with }
 import ./party { Party }
+import ./players { Player }
 import ./room { Chair }
 
 const bare_floor = Tile { x: 9, y: -8 }
@@ -47,6 +48,16 @@ test "outside the beam, the floor shows each cloud in full, or the one that's fo
   })
 }
 
+test "clouds spread over the floor, and a letter picks one out" {
+  var player = Player(seed: 1)
+  player.wait(1200ms)
+  expect player.screen().contains("a a a") and player.screen().contains("b b b")
+  player.press("a")
+  expect player.screen().contains("a a a") and not player.screen().contains("b b b")
+  player.press("a")
+  expect player.screen().contains("b b b")
+}
+
 test "question marks take the first tile next to a silhouette where nobody could be" {
   around = [Tile { x: 9, y: -9 }, Tile { x: 9, y: -7 }, Tile { x: 10, y: -8 }, Tile { x: 8, y: -8 }]
 
@@ -71,6 +82,17 @@ test "question marks pass over a chair on any side, lit or not, whatever else is
   expect drawn.picture(chair.tile) == "[]"
   expect room.all_tiles.filter(tile => drawn.picture(tile) == "??")
     == around.filter(tile => tile != chair.tile and not clouded.has(tile)).first_items(1)
+}
+
+test "question marks go past an empty chair, and may touch another figure" {
+  drawn = room_of(Player(seed: 7).sweeping_until(48.6s).app)
+  expect drawn.picture(Tile { x: 7, y: 1 }) == "▟▙" and drawn.picture(Chair.east.tile) == "[]"
+  expect drawn.picture(Tile { x: 7, y: 2 }) == "??"
+
+  var player = Player(seed: 3).sweeping_until(10.4s)
+  crowded = room_of(player.app)
+  expect room.all_tiles.filter(tile => crowded.picture(tile) == "??")
+    == [Tile { x: 5, y: 4 }, Tile { x: 6, y: 5 }]
 }
 
 // What the beam should show on a lit tile. Who is there, and what they hold, come from the truth.
@@ -127,6 +149,16 @@ test "only a face that's seen with the brooch is drawn with it" {
     == if hands == :brooch { "{guest.title[..1]}◆" } else { guest.title[..2] }
 }
 
+test "a silhouette becomes a face when the beam rests on it" {
+  var player = Player(seed: 1)
+  player.press("2")
+  player.wait(500ms)
+  expect player.screen().contains("▟▙") and not player.screen().contains("It's")
+  player.wait(600ms)
+  [guest] = player.app.round.truth().guests_at(Chair.northeast.tile) else panic("chair 2 is empty")
+  expect player.screen().contains("It's {guest.title}.")
+}
+
 // Each segment is filled once its whole eighth of the light has fallen.
 fn gauge_for(exposure: Int) -> Text {
   List.filled_by(8, i => if F64(exposure) >= 12.5 * F64(i + 1) { "━" } else { "─" }).join("")
@@ -172,6 +204,19 @@ test "a silhouette's gauge shows no more light than has fallen, and is never ful
 
   shown = text_of(caption(look, notebook_with(_ => [bare_floor])))
   expect shown == "ABCDEF? {gauge_for(look.exposures[bare_floor])}" and shown.ends_with("─")
+}
+
+test "a gauge isn't full before the face shows" {
+  var player = Player(seed: 7)
+  for (time, caption) in [
+    (0.1s, "Dmitri ━───────"),
+    (0.4s, "Dmitri ━━━━────"),
+    (0.7s, "Dmitri ━━━━━━━─"),
+    (0.8s, "It's Dmitri."),
+  ] {
+    player.play_until(time)
+    expect caption_of(player.app) == caption
+  }
 }
 
 // A figure is described in full or not at all, and as many are described as there's room for.
