@@ -118,3 +118,9 @@ pub fn Drawing.answer_lines(self) -> List<AnswerLine> {
     }
   })
 }
+
+// Whether the row has these words, and they're in this color where they first come.
+pub fn Drawing.has_words(self, row: Int, words: Str, color: Rgb) -> Bool {
+  (before, some(_)) = @text(0, row, @rows[row].size).cut_text(words) else return false
+  @rows[row][before.char_count()..][..words.char_count()].all(cell => cell.has_color(color))
+}

@@ -1,8 +1,9 @@
 import colors { ColorSupport }
 import extra/tui { Style }
-import ./games { play, shown_with }
+import ./games { Drawing, play, shown_with }
 import ./guests { Guest }
 import ./party { planned }
+import ./players { Player }
 
 const palettes: [ColorSupport] = [:ansi16, :ansi256, :true_color]
 
@@ -54,5 +55,22 @@ test "the countdown's bar loses a segment every 2.7 seconds, and is empty only a
     expect bar.count("━") == 20 - playing.tick / 27 and bar.count("─") == playing.tick / 27
     if playing.is_over() { break }
     playing.advance(:still)
+  }
+}
+
+test "the top line shows the battery running down" {
+  var player = Player(seed: 7)
+  for (time, charge) in [(5.9s, 100), (6s, 92), (27s, 71), (53.9s, 42)] {
+    player.play_until(time)
+    expect player.screen().lines()[0].contains("Battery {charge}%")
+  }
+}
+
+test "the countdown turns amber for its last ten seconds" {
+  var player = Player(seed: 7)
+  for (time, seconds, color) in [(43.9s, "11s", paper), (44s, "10s", amber)] {
+    player.play_until(time)
+    expect player.screen().lines()[0].contains("Power in {seconds}")
+    expect Drawing(player.frame()).has_words(0, seconds, color)
   }
 }

@@ -1,5 +1,6 @@
 // What holds of the terminal and the keys all through the game. Each stage's and each key's own
 // tests are in play/.
+import ./games { Drawing }
 import ./players { Place, Player, any_answer, backspace, down, enter, left, right, up }
 
 test "a screen of any size can be drawn, and q quits it" (columns: u8, rows: u8) {
@@ -8,6 +9,26 @@ test "a screen of any size can be drawn, and q quits it" (columns: u8, rows: u8)
   _ = player.screen()
   player.press("q")
   expect player.session.has_quit()
+}
+
+test "the game is centered on a larger terminal, with dark margins" {
+  (size, row, column) = each(((120, 40), 8, 21), ((83, 27), 1, 2), ((81, 25), 0, 1))
+  var player = Player(seed: 7, at: :briefing)
+  player.session.resize(size)
+  drawn = Drawing(player.frame())
+  expect drawn.text(column, row, 12) == "SIX SUSPECTS"
+  for y, cells in drawn.rows {
+    for x, cell in cells {
+      is_in_game = row <= y < row + 24 and column - 1 <= x < column + 79
+      expect is_in_game or (cell.char == ' ' and cell.is_on(paint.night))
+    }
+  }
+}
+
+test "a terminal that's a row too short only asks for more room" {
+  var player = Player(seed: 7, at: :briefing)
+  player.session.resize((80, 23))
+  expect player.screen().trim() == "Make the terminal at least 80 by 24, or press q to quit."
 }
 
 test "no keys break the game, at any stage" (seed: u8, choices: List<u8>) {

@@ -1,7 +1,7 @@
 // The first screen, and choosing an evening there.
-import ../games { room_in }
+import ../games { caption_of, room_in }
 import ../guests { Guest }
-import ../players { Player, any_answer, enter, right }
+import ../players { Player, any_answer, enter, left, right }
 
 test "the briefing shows the roll call and all the rules, and the clock waits for Enter" {
   var player = Player(seed: 1, at: :briefing)
@@ -10,6 +10,15 @@ test "the briefing shows the roll call and all the rules, and the clock waits fo
   drawn = room_in(player.frame())
   for guest in Guest.all {
     expect drawn.picture(player.app.round.truth().place(guest)) == guest.title[..2]
+  }
+}
+
+test "the caption has the evening that's chosen, and how many of its guests walk at once" {
+  var player = Player(seed: 7, at: :briefing)
+  for (evening, walkers) in [("Dinner party", 3), ("Quiet supper", 1), ("Pandemonium", 6)] {
+    caption = caption_of(player.app)
+    expect caption.contains("▶ {evening}") and caption.ends_with("(at most {walkers} on foot)")
+    player.press(left)
   }
 }
 

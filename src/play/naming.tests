@@ -1,6 +1,8 @@
 // Writing an answer, erasing it, and having it marked.
+import ../games { Drawing, caption_of }
 import ../guests { Scene }
-import ../players { Player, backspace, enter, up }
+import ../paint { color_of, faint }
+import ../players { Player, backspace, down, enter, up }
 import ../room { Chair }
 
 // The keys that name the guest in each chair, and then the thief.
@@ -26,6 +28,32 @@ test "when the power returns, letters name the guests in turn" {
   expect player.screen().contains("Press Enter")
   player.press(up + backspace)
   expect player.screen().contains("Who is in chair") and player.screen().count("______") == 1
+}
+
+test "the arrows wrap around the lines, and a digit chooses a chair only if it's taken" {
+  var player = Player(seed: 7, at: :naming)
+  player.press(up)
+  expect caption_of(player.app).starts_with("Who has the brooch?")
+  player.press(down)
+  expect caption_of(player.app).starts_with("Who is in chair 1?")
+  before = copy player.app
+  for empty_chair in ["5", "7"] {
+    player.press(empty_chair)
+    expect player.app == before
+  }
+
+  player.press("6")
+  expect caption_of(player.app).starts_with("Who is in chair 6?")
+}
+
+test "the caption dims a guest who has a chair, except when it asks about the brooch" {
+  var player = Player(seed: 7, at: :naming).after("6d")
+  drawn = Drawing(player.frame())
+  expect caption_of(player.app).starts_with("Who is in chair 8?")
+  expect drawn.has_words(22, "Dmitri", faint) and drawn.has_words(22, "Ada", color_of(:ada))
+  player.press("1" + up)
+  expect caption_of(player.app).starts_with("Who has the brooch?")
+  expect Drawing(player.frame()).has_words(22, "Dmitri", color_of(:dmitri))
 }
 
 test "Backspace takes back the names that were just typed, and then does nothing" {

@@ -1,5 +1,8 @@
 // What stops the clock, and giving up a case while it's stopped.
-import ../players { Player, enter }
+import ../games { room_of }
+import ../guests { Guest }
+import ../players { Player, enter, right }
+import ../room
 
 test "the clock runs, but not while the terminal is too small" {
   var player = Player(seed: 1)
@@ -20,6 +23,18 @@ test "p stops the clock until it's pressed again" {
   player.press("p")
   player.wait(2s)
   expect player.app.round.tick == 20
+}
+
+test "in a pause, a letter follows a guest, and no key steers the beam" {
+  var player = Player(seed: 7)
+  player.press_at(1.2s, "pb")
+  expect player.app.stage is :paused and player.screen().contains("▶Basil")
+  drawn = room_of(player.app)
+  pictures = Set.of(room.floor.map(tile => drawn.picture(tile)))
+  expect pictures.keys().filter(picture => picture[0] is 'a'..='f') == ["b "]
+
+  player.press("3" + right + " p")
+  expect player.degrees_at(1.6s) == 0 and player.app.followed == Guest.basil
 }
 
 test "n gives up a case only while it's paused, and nothing of it is left in the next" {
