@@ -8,22 +8,30 @@ import ./round { Turn }
 const max_nudges = 2
 
 pub type Steering {
-  // The way that the latest turn, swing or sweep was to go, even if it never moved the beam.
-  direction: Turn = :clockwise,
-  motion: Motion = :turning(0),
+  motion: Motion = :still,
   // The way that the beam last really turned, apart from a check's turns.
   last_turn: Turn = :clockwise,
 }
 
-// A check is one of the motions, so any key that steers the beam ends it.
-type Motion = turning(Size) | sweeping | checking(mark: Tile, was_sweeping: Bool)
+// A check is one of the motions, so any key that steers the beam ends it. Its `sweep` is the way of
+// the sweep that it interrupted, if there was one.
+type Motion =
+  | still
+  | turning(direction: Turn, left: HeadingsLeft)
+  | sweeping(direction: Turn)
+  | checking(mark: Tile, sweep: Turn?)
+
+type HeadingsLeft = Size where it >= 1
+
+fn turning_by(direction: Turn, headings: Size) -> Motion {
+  if headings == 0 { :still } else { :turning(direction, headings) }
+}
 
 pub fn Steering.new() -> Steering { Steering {} }
 
 pub fn Steering.nudge(edit self, direction: Turn) {
-  waiting = if direction == @direction and @motion is :turning(left) { left } else { 0 }
-  @direction = direction
-  @motion = :turning(min(waiting + 1, max_nudges))
+  waiting = if @motion is :turning(way, left) and way == direction { left } else { 0 }
+  @motion = :turning(direction, min(waiting + 1, max_nudges))
 }
 
 pub fn Steering.aim(edit self, from: Heading, chair: Chair) { @swing(from, beam.heading_to(chair)) }
@@ -43,51 +51,60 @@ fn best_heading(from: Heading, cloud: Set<Tile>) -> Heading {
   headings = Set.of(cloud.map(tile => beam.nearest_heading(tile)))
   headings.keys().min_by(heading => {
     unlit = cloud.count(tile => not beam.cone(heading).has(tile))
-    clockwise = (heading - from).floor_mod(heading_count)
-    (unlit, min(clockwise, heading_count - clockwise), clockwise)
+    (direction, distance) = shorter_way(from, heading)
+    (unlit, distance, direction == :counterclockwise)
   }) else panic("a cloud always has its guest's true place")
 }
 
-// Swings by the shorter way.
 fn Steering.swing(edit self, from: Heading, to: Heading) {
   claim @is_bound_for(from, to)
 
-  turn = turn_toward(from, to)
-  if turn != :still { @direction = turn }
-  @motion = :turning(((to - from) * turn.headings).floor_mod(heading_count))
+  (direction, distance) = shorter_way(from, to)
+  @motion = turning_by(direction, distance)
+}
+
+// Which way to turn, and by how many headings. If the two ways are equal, it's clockwise.
+fn shorter_way(from: Heading, to: Heading) -> (Turn, Size) {
+  clockwise = (to - from).floor_mod(heading_count)
+  if clockwise == 0 { return (:still, 0) }
+  if clockwise <= heading_count / 2 { return (:clockwise, clockwise) }
+  (:counterclockwise, heading_count - clockwise)
 }
 
 // Whether the turns that are left take the beam to `to` by the shorter way, and stop there.
 pub spec fn Steering.is_bound_for(self, from: Heading, to: Heading) -> Bool {
-  @motion is :turning(left)
-    and beam.turned(from, left * @direction.headings) == to
-    and -heading_count / 2 < left * @direction.headings <= heading_count / 2
-}
-
-// The first turn of the shorter way.
-fn turn_toward(from: Heading, to: Heading) -> Turn {
-  clockwise = (to - from).floor_mod(heading_count)
-  if clockwise == 0 { return :still }
-  if clockwise <= heading_count / 2 { :clockwise } else { :counterclockwise }
+  match @motion {
+    :still => from == to
+    :turning(direction, left) => beam.turned(from, left * direction.headings) == to
+      and -heading_count / 2 < left * direction.headings <= heading_count / 2
+    :sweeping(_) | :checking(_, _) => false
+  }
 }
 
 // A sweep goes the way of an unfinished turn or swing, or else the way that the beam last turned.
 pub fn Steering.toggle_sweep(edit self) {
-  if @motion is :turning(0) { @direction = @last_turn }
-  @motion = if @can_stop() { :turning(0) } else { :sweeping }
+  @motion = match @motion {
+    :still => :sweeping(@last_turn)
+    :turning(direction, _) => :sweeping(direction)
+    :sweeping(_) | :checking(_, _) => :still
+  }
 }
 
 // Whether `toggle_sweep` would hold the beam still.
-pub fn Steering.can_stop(self) -> Bool { @motion is :sweeping | :checking(_, _) }
+pub fn Steering.can_stop(self) -> Bool { @motion is :sweeping(_) | :checking(_, _) }
 
 // Begins a check, or moves the mark of the one that's running.
 pub fn Steering.check(edit self, mark: Tile) {
-  @motion = :checking(mark, @motion is :sweeping | :checking(_, true))
+  @motion = match @motion {
+    :still | :turning(_, _) => :checking(mark, none)
+    :sweeping(direction) => :checking(mark, direction)
+    :checking(_, sweep) => :checking(mark, sweep)
+  }
 }
 
 pub fn Steering.end_check(edit self) {
-  if @motion is :checking(_, was_sweeping) {
-    @motion = if was_sweeping { :sweeping } else { :turning(0) }
+  if @motion is :checking(_, sweep) {
+    @motion = if sweep is some(direction) { :sweeping(direction) } else { :still }
   }
 }
 
@@ -110,12 +127,17 @@ pub fn Steering.next_turn(edit self, from: Heading) -> Turn {
     }
   }
 
-  if @mark() is some(mark) { return turn_toward(from, beam.nearest_heading(mark)) }
-  if @motion is :turning(left) {
-    if left == 0 { return :still }
-    @motion = :turning(left - 1)
+  match @motion {
+    :still => :still
+    :turning(direction, left) => {
+      @motion = turning_by(direction, left - 1)
+      @last_turn = direction
+      direction
+    }
+    :sweeping(direction) => {
+      @last_turn = direction
+      direction
+    }
+    :checking(mark, _) => shorter_way(from, beam.nearest_heading(mark)).0
   }
-
-  @last_turn = @direction
-  @direction
 }
