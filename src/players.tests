@@ -82,7 +82,7 @@ pub fn Player.sweeping_until(take self, time: Duration) -> Player {
 }
 
 // The keys come a microsecond after whatever was drawn last. The naming screen needs that, since it
-// drops any key that comes in the very instant when it's first drawn.
+// drops any key that comes in the very instant when it's first drawn (see view.unless_typed_ahead).
 pub fn Player.press(edit self, keys: Str) {
   @session.advance(1us)
   @session.send_keys(keys)

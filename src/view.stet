@@ -27,34 +27,12 @@ pub fn show(edit app: App) {
       :dark => dark_keys(edit app)
       :paused => paused_keys(edit app)
       :last_look(_) => {}
-      :naming(_) if has_been_shown("naming") => naming_keys(edit app)
-      :naming(_) => {
-        // This frame's keys are thrown away. It still has to listen, or the next key would be lost.
-        var discarded = copy app
-        naming_keys(edit discarded)
-      }
+      :naming(_) => naming_keys(edit app)
       :verdict(_, _) => verdict_keys(edit app)
     }
 
     ui.canvas((edit frame) => center(edit frame, screen.draw(app)))
   })
-}
-
-// Whether an earlier frame had this page. A timer that's due goes before any keys that are waiting,
-// so they'd otherwise reach a page that the player hasn't seen yet.
-fn has_been_shown(page: Str) -> Bool {
-  now = ui.elapsed().micros()
-  var is_later = false
-  ui.with_state(
-    "page",
-    page,
-    now,
-    bytes.try_decode<Int>,
-    bytes.encode_to<Int>,
-    (edit first_drawn) => { is_later = now > first_drawn },
-  )
-
-  is_later
 }
 
 fn center(edit frame: Frame, game: Frame) {
@@ -86,15 +64,46 @@ fn paused_keys(edit app: App) {
 }
 
 fn naming_keys(edit app: App) {
+  key = unless_typed_ahead(pressed_naming_key()) else return
   if edit app.stage is :naming(answer) {
-    if ui.is_pressed(:up) { answer.move_cursor(-1) }
-    if ui.is_pressed(:down) { answer.move_cursor(1) }
-    if is_backspace_pressed() { answer.erase() }
-    if pressed_chair() is some(chair) { answer.select(chair) }
-    if pressed_guest() is some(guest) { answer.name(guest) }
+    match key {
+      :move(lines) => answer.move_cursor(lines)
+      :erase => answer.erase()
+      :select(chair) => answer.select(chair)
+      :name(guest) => answer.name(guest)
+      :submit => app.submit()
+    }
   }
+}
 
-  if ui.is_pressed(:enter) { app.submit() }
+type NamingKey = move(lines: Int) | erase | select(Chair) | name(Guest) | submit
+
+fn pressed_naming_key() -> NamingKey? {
+  if ui.is_pressed(:up) { return :move(-1) }
+  if ui.is_pressed(:down) { return :move(1) }
+  if is_backspace_pressed() { return :erase }
+  if pressed_chair() is some(chair) { return :select(chair) }
+  if pressed_guest() is some(guest) { return :name(guest) }
+  if ui.is_pressed(:enter) { :submit } else { none }
+}
+
+// Drops a key that was typed before the player could see the naming screen. The terminal library
+// fires a due timer before any keys that are waiting, so those arrive in the very instant when the
+// screen is first drawn. It has to listen for them and drop them, and can't just begin listening
+// later: a key only goes to the handlers that the last frame had, so the next one would be lost.
+fn unless_typed_ahead(key: NamingKey?) -> NamingKey? {
+  now = ui.elapsed().micros()
+  var is_typed_ahead = true
+  ui.with_state(
+    "first drawn",
+    "naming",
+    now,
+    bytes.try_decode<Int>,
+    bytes.encode_to<Int>,
+    (edit first_drawn) => { is_typed_ahead = now <= first_drawn },
+  )
+
+  if is_typed_ahead { none } else { key }
 }
 
 fn verdict_keys(edit app: App) {
