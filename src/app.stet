@@ -12,6 +12,8 @@ import ./replay { Film, Replay }
 import ./round { Round, Tick }
 import ./steering { Steering }
 
+part app_secrecy
+
 // The levels of difficulty.
 pub table Evening | title: Str     | max_walkers: Walkers {
   quiet_supper    | "Quiet supper" | 1
@@ -229,51 +231,4 @@ pub fn App.submit(edit self) {
 
 pub fn App.toggle_following(edit self, guest: Guest) {
   @followed = if @followed == guest { none } else { guest }
-}
-
-// Whether two games differ only in what the player hasn't been shown.
-pub spec fn differ_only_in_secret(one: App, other: App) -> Bool {
-  round.seem_alike(one.round, other.round) and identical(other, App {
-    ..one,
-    seed: other.seed,
-    new_cases: other.new_cases,
-    round: other.round,
-    film: other.film,
-  })
-}
-
-// Two games stay alike for as long as the beam shows the same, and the same chairs end up taken.
-// Nothing calls this, since it's only here to be proved.
-pub fn stay_alike(take one: App, take other: App) -> ProofOnly<Bool> {
-  require one.stage is not :verdict(_, _)
-
-  claim result
-
-  spec were_alike = differ_only_in_secret(one, other)
-  one.tick()
-  other.tick()
-  spec have_same_chairs = one.round.truth().taken_chairs() == other.round.truth().taken_chairs()
-  spec show_the_same = identical(one.round.look, other.round.look)
-    and (have_same_chairs or one.stage is not :naming(_))
-  proof_only(if were_alike and show_the_same { differ_only_in_secret(one, other) })
-}
-
-// Tab does the same in two games that the player can't tell apart. Nothing calls this either.
-pub fn check_alike(take one: App, take other: App) -> ProofOnly<Bool> {
-  claim result
-
-  spec were_alike = differ_only_in_secret(one, other)
-  one.toggle_check()
-  other.toggle_check()
-  proof_only(if were_alike { differ_only_in_secret(one, other) })
-}
-
-// So does 0.
-pub fn find_alike(take one: App, take other: App) -> ProofOnly<Bool> {
-  claim result
-
-  spec were_alike = differ_only_in_secret(one, other)
-  one.find_followed()
-  other.find_followed()
-  proof_only(if were_alike { differ_only_in_secret(one, other) })
 }
