@@ -1,5 +1,5 @@
 // The state of a sitting at the game, and what the player can do to it. Nothing here knows about
-// the screen or the clock.
+// the screen or the clock. The rules that the longer claims name are spelled out in app_rules.stet.
 import random
 import ./answer { Answer }
 import ./beam { Heading }
@@ -12,7 +12,7 @@ import ./replay { Film, Replay }
 import ./round { Round, Tick }
 import ./steering { Steering }
 
-part app_secrecy
+part app_rules, app_secrecy
 
 // The levels of difficulty.
 pub table Evening | title: Str     | max_walkers: Walkers {
@@ -87,61 +87,11 @@ pub fn App.start(edit self) {
 }
 
 pub fn App.tick(edit self) {
-  // Each new look comes in a stage that shows it, and the last one stays for ten ticks.
-  claim if old @stage is :dark {
-    if @round.is_over() { @stage is :last_look(10) } else { @stage is :dark }
-  }
-
-  // The player is asked just when that's over, about the chairs that are taken then.
-  claim if old @stage is :last_look(had) {
-    if had > 1 {
-      @stage is :last_look(has) and has == had - 1
-    } else {
-      @stage is :naming(answer) and identical(answer, Answer(@round.truth()))
-    }
-  }
-
-  // The guests move only in the dark, and each tick of that is filmed.
-  claim if old @stage is :dark {
-    @round.tick == old @round.tick + 1 and identical(@film, old @film + [Frozen.of(@round)])
-  } else {
-    identical(@round, old @round) and identical(@film, old @film)
-  }
-
-  // The notebook goes by the look alone, and takes no account of the mark.
-  claim if old @stage is :dark {
-    identical(@round.notebook, round.written_up(old @round.notebook, @round.tick, @round.look))
-  }
-
-  // The beam and any check go by the player's keys, the look and the notebook, and by nothing else.
-  claim if old @stage is :dark {
-    identical(
-      (@round.heading(), @steering, @checker),
-      steered(
-        old @round.heading(),
-        old @steering,
-        old @checker,
-        @round.look,
-        @round.notebook,
-        @round.tick,
-      ),
-    )
-  }
-
-  // Once the beam shows the marked guest, it keeps them lit and marked until the check names them,
-  // so long as nobody else comes within two tiles. The build checks `can_keep_up_with` of every
-  // tile.
-  claim every guest: Guest {
-    if old @stage is :dark
-        and (old self).is_watching(guest)
-        and beam.can_keep_up_with((old @round).truth().place(guest))
-        and has_room(@round.truth(), guest) {
-      @round.look.sights.has(@round.truth().place(guest))
-        and (@is_watching(guest)
-          or @round.is_over()
-          or (@finding() is some(:guest(named, _)) and named == guest))
-    }
-  }
+  claim shows_the_last_look_before_asking(old self, self)
+  claim films_every_move(old self, self)
+  claim notebook_goes_by_the_look(old self, self)
+  claim beam_goes_by_what_was_seen(old self, self)
+  claim keeps_a_marked_guest_lit(old self, self)
 
   match edit @stage {
     :briefing | :paused | :naming(_) => {}
@@ -157,27 +107,6 @@ pub fn App.tick(edit self) {
   }
 }
 
-// Whether the guest is really on the marked tile, and that's lit.
-spec fn App.is_watching(self, guest: Guest) -> Bool {
-  @steering.mark() is some(mark)
-    and @round.truth().place(guest) == mark
-    and @round.look.sights.has(mark)
-}
-
-// Only claims use this. It says what a tick does to the beam and a check, with no party to look at.
-fn steered(
-  from: Heading,
-  take steering: Steering,
-  take checker: Checker,
-  look: Look,
-  notebook: Notebook,
-  now: Tick,
-) -> (Heading, Steering, Checker) {
-  heading = beam.turned(from, steering.next_turn(from).headings)
-  checker.advance(edit steering, heading, look, notebook, now)
-  (heading, steering, checker)
-}
-
 pub fn App.toggle_check(edit self) {
   // The notebook takes no account of the mark.
   claim identical(@round, old @round)
@@ -190,21 +119,8 @@ pub fn App.find_followed(edit self) {
   // It only steers, so the beam turns and faces gather light at each tick just as they always do.
   claim identical(self, App { ..old self, steering: @steering })
   claim if @followed is none { identical(self, old self) }
-
-  // It ends any check, and swings toward a place where the guest could be.
-  claim if @followed is some(guest) {
-    @steering.mark() is none and any tile in @round.notebook.cloud(guest) {
-      @steering.is_bound_for(@round.heading(), beam.nearest_heading(tile))
-    }
-  }
-
-  // When the notebook knows which way the guest is, it swings to where they really are.
-  claim if @followed is some(guest) {
-    to = beam.nearest_heading(@round.truth().place(guest))
-    if (every tile in @round.notebook.cloud(guest) { beam.nearest_heading(tile) == to }) {
-      @steering.is_bound_for(@round.heading(), to)
-    }
-  }
+  claim if @followed is some(guest) { @swings_toward_a_place_of(guest) }
+  claim if @followed is some(guest) { @finds_if_the_way_is_known(guest) }
 
   guest = @followed else return
   @steering.find(@round.heading(), @round.notebook.cloud(guest))
