@@ -65,7 +65,7 @@ fn has_margin(tile: Tile) -> Bool {
 }
 
 // The prover can't work out the cones, so the build tries every tile of the floor.
-const can_keep_up_everywhere: Bool = room.floor_tiles().all(tile => has_margin(tile))
+const can_keep_up_everywhere: Bool = room.floor.all(tile => has_margin(tile))
 claim can_keep_up_everywhere
 
 pub fn turned(heading: Heading, clockwise: Int) -> Heading {

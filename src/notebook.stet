@@ -14,7 +14,7 @@ pub fn Notebook.new() -> Notebook {
     every tile: Tile { result.could_be_at(guest, tile) == tile.is_floor() }
   }
 
-  anywhere = Set.of(room.floor_tiles())
+  anywhere = Set.of(room.floor_tiles())  // The claim above doesn't prove with `room.floor`.
   Notebook { clouds: [anywhere; guest_count], suspects: Set.of(Guest.all) }
 }
 

@@ -37,6 +37,8 @@ fn list_tiles() -> List<Tile> {
   tiles
 }
 
+// Use `floor`, which the build has worked out, unless a proof needs this claim. The prover can't
+// tell what the constant holds.
 pub fn floor_tiles() -> List<Tile> {
   claim every tile: Tile { result.has(tile) == tile.is_floor() }
 

@@ -204,14 +204,12 @@ pub fn Round.truth(self) -> Scene { @party.scene(step_at(@tick)) }
 
 pub spec fn is_played_at(round: Round, party: Party) -> Bool { identical(round.party.value, party) }
 
-// A round ends on the step at which everyone is proved to be in a chair of their own.
-pub proof fn ends_on_the_last_step(round: Round) {
-  claim if round.is_over() { round.truth() == round.party.scene(last_step) }
-}
-
-// So the scene that an answer is marked against has each guest alone in exactly one chair.
+// The scene that an answer is marked against has each guest alone in exactly one chair.
 pub proof fn ends_with_everyone_seated(round: Round) {
   require round.is_over()
+
+  // It's the end of the party's plan, so the power never returns with a step still to be taken.
+  claim round.truth() == round.party.scene(last_step)
 
   claim not has_shared_tile(round.truth())
   claim every guest: Guest {
