@@ -20,7 +20,7 @@ fn expect_cloud(drawn: Drawing, tile: Tile, guests: [Guest]) {
   } else if guests.size > 2 {
     expect drawn.picture(tile) == "· "
   } else {
-    expect drawn.picture(tile).trim() == guests.map(guest => "{guest.initial}").join("")
+    expect drawn.picture(tile).trim() == guests.map(guest => "{guest.letter}").join("")
   }
 }
 

@@ -24,7 +24,7 @@ fn column_of(tile: Tile) -> Int { 1 + 2 * (tile.x + half_width) }
 fn row_of(tile: Tile) -> Int { 1 + tile.y + half_height }
 
 pub fn put_face(edit frame: Frame, tile: Tile, guest: Guest, has_brooch: Bool) {
-  picture: Text = if has_brooch { "{guest.title[..1]}◆" } else { guest.title[..2] }
+  picture: Text = if has_brooch { "{guest.initial()}◆" } else { guest.title[..2] }
   put(edit frame, tile, picture, ink(night, on: color_of(guest), bold: true))
 }
 
@@ -34,7 +34,7 @@ pub fn put_huddle(edit frame: Frame, tile: Tile, guests: [Guest]) {
     (mark, color) = if i == 1 and guests.size > 2 {
       ("+", paper)
     } else {
-      (guest.title[..1], color_of(guest))
+      (guest.initial(), color_of(guest))
     }
 
     frame.put(column_of(tile) + i, row_of(tile), mark, ink(night, on: color, bold: true))
@@ -67,7 +67,7 @@ pub fn put_cloud(edit frame: Frame, tile: Tile, guests: [Guest]) {
   if guests.size > 2 { return }
   for i, guest in guests {
     style = ink(color_of(guest), on: shade)
-    frame.put(column_of(tile) + i, row_of(tile), "{guest.initial}", style)
+    frame.put(column_of(tile) + i, row_of(tile), "{guest.letter}", style)
   }
 }
 

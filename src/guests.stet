@@ -3,7 +3,8 @@ import ./room { Chair, Tile }
 
 pub const guest_count = 6
 
-pub table Guest | title: Str | initial: Char {
+// The small `letter` is the guest's key, and what spreads over the floor where they could be.
+pub table Guest | title: Str | letter: Char {
   ada           | "Ada"      | 'a'
   basil         | "Basil"    | 'b'
   cora          | "Cora"     | 'c'
@@ -11,6 +12,9 @@ pub table Guest | title: Str | initial: Char {
   edith         | "Edith"    | 'e'
   felix         | "Felix"    | 'f'
 }
+
+// The capital that stands for the guest where there's no room for their name.
+pub fn Guest.initial(self) -> Str { @title[..1] }
 
 // The truth at one moment: where everyone is, and who has the brooch.
 pub data Scene { places: [Tile; guest_count], thief: Guest }

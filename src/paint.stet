@@ -73,4 +73,4 @@ pub fn gauge(filled: Size, width: Size, color: Rgb) -> List<Run> {
 
 pub fn name(guest: Guest) -> Run { words(guest.title, color_of(guest), bold: true) }
 
-pub fn initial(guest: Guest) -> Run { words(guest.title[..1], color_of(guest), bold: true) }
+pub fn initial(guest: Guest) -> Run { words(guest.initial(), color_of(guest), bold: true) }

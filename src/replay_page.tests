@@ -99,7 +99,7 @@ fn expect_replayed(drawn: Drawing, lived: [Round], followed: Guest?) {
     } else if Guest.all.any(guest => trails.has((guest, tile))) {
       expect picture == "••" and owner is some(guest) and trails.has((guest, tile))
     } else if followed is some(guest) and then.notebook.could_be_at(guest, tile) {
-      expect if tile.chair() is none { picture == "{guest.initial} " } else { owner == guest }
+      expect if tile.chair() is none { picture == "{guest.letter} " } else { owner == guest }
     } else {
       floor = if beam.cone(then.heading()).has(tile) { "░░" } else { "  " }
       expect owner is none and picture == if tile.chair() is none { floor } else { "[]" }

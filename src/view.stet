@@ -132,5 +132,5 @@ fn pressed_chair() -> Chair? {
 }
 
 fn pressed_guest() -> Guest? {
-  Guest.all.first_where(guest => is_letter_pressed(guest.initial))
+  Guest.all.first_where(guest => is_letter_pressed(guest.letter))
 }

@@ -8,7 +8,7 @@ import ../room { Chair }
 // The keys that name the guest in each chair, and then the thief.
 fn right_answer(truth: Scene) -> Text {
   seated = Chair.all.flat_map(chair => truth.guests_at(chair.tile))
-  (seated + [truth.thief]).map(guest => "{guest.initial}").join("")
+  (seated + [truth.thief]).map(guest => "{guest.letter}").join("")
 }
 
 // Presses Backspace once for each of the forms.

@@ -83,7 +83,7 @@ test "0 doesn't give away where a guest has gone unseen" {
   (one, other) = (twins.one.app.round.truth(), twins.other.app.round.truth())
   guest = Guest.all.first_where(guest => one.place(guest).distance_to(other.place(guest)) > 5)
     else panic("nobody is far from their twin")
-  expect twins.look_the_same_after("{guest.initial}0")
+  expect twins.look_the_same_after("{guest.letter}0")
   for _ in 0..12 { expect twins.look_the_same_after("") }
   expect not twins.one.app.steering.can_stop()
 }
