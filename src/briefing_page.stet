@@ -3,9 +3,9 @@ import extra/tui { Frame, Run }
 import ./app { Evening }
 import ./floor_plan
 import ./notebook { Notebook }
-import ./notebook_page
 import ./paint { amber, muted, paper, words }
 import ./room { Chair }
+import ./side_page
 
 const rules = [
   "The lights have failed, and a guest has the stolen brooch. You're on the table with a flashlight.",
@@ -30,10 +30,10 @@ pub fn draw_room(notebook: Notebook) -> Frame {
 }
 
 pub fn draw() -> Frame {
-  var frame = paint.boxed("The case", notebook_page.columns, floor_plan.rows)
+  var frame = side_page.blank("The case")
   var row = 2
   for paragraph in rules {
-    for line in tui.wrap([words(paragraph)], notebook_page.columns - 4) {
+    for line in tui.wrap([words(paragraph)], side_page.columns - 4) {
       frame.put_row(2, row, line)
       row += 1
     }

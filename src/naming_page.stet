@@ -2,11 +2,12 @@
 // notebook says and what the player has written, and is never given the truth.
 import extra/tui { Frame, Run }
 import ./answer { Answer, Question }
+import ./answer_table
 import ./floor_plan
 import ./guests { Guest }
 import ./notebook { Notebook }
-import ./notebook_page
-import ./paint { amber, faint, ink, muted, night, paper, words }
+import ./paint { amber, faint, ink, night, paper, words }
+import ./side_page
 
 pub fn draw_room(answer: Answer) -> Frame {
   var frame = floor_plan.furnished("Dining room", tile => {
@@ -27,29 +28,27 @@ pub fn draw_room(answer: Answer) -> Frame {
 }
 
 pub fn draw(answer: Answer, notebook: Notebook) -> Frame {
-  var frame = paint.boxed("Who sits where?", notebook_page.columns, floor_plan.rows)
+  var frame = side_page.blank("Who sits where?")
   frame.put_row(2, 2, [words("Everyone is hiding behind")])
   frame.put_row(2, 3, [words("a menu. Name them.")])
-  frame.put_row(12, 5, [words("Could be  You say", muted)])
+  answer_table.put_headings(edit frame, "Could be", "You say")
   for i, line in answer.lines {
-    row = 7 + 2 * i
     is_current = i == answer.cursor
-    frame.put_row(2, row, [
+    label = [
       words(if is_current { "▶ " } else { "  " }, amber),
       words(line.question.label(), if is_current { amber } else { paper }),
-    ])
+    ]
 
-    frame.put_row(12, row, Guest.all.map(guest => {
+    candidates = Guest.all.map(guest => {
       if could_be(notebook, line.question, guest) {
         paint.initial(guest)
       } else {
         words("·", faint)
       }
-    }))
+    })
 
-    frame.put_row(22, row, [
-      if line.name is some(guest) { paint.name(guest) } else { words("______", faint) },
-    ])
+    written = if line.name is some(guest) { paint.name(guest) } else { words("______", faint) }
+    answer_table.put_line(edit frame, i, label, candidates, [written])
   }
 
   frame

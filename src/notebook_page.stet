@@ -1,12 +1,10 @@
 // The notebook beside the room: a small map of each guest's cloud, with a dot for each tile.
 import extra/tui { Frame, Run }
-import ./floor_plan
 import ./guests { Guest }
 import ./notebook { Notebook }
 import ./paint { amber, color_of, ink, muted, night, words }
 import ./room { Chair, Tile, half_height, half_width }
-
-pub const columns = 32
+import ./side_page
 
 // A Braille character has two columns of four dots, and this is the bit for each dot.
 const dot_bits = [[0x01, 0x08], [0x02, 0x10], [0x04, 0x20], [0x40, 0x80]]
@@ -16,7 +14,7 @@ const map_columns = half_width + 1
 const map_rows = half_height / 2 + 1
 
 pub fn draw(notebook: Notebook, followed: Guest?) -> Frame {
-  var frame = paint.boxed("Notebook", columns, floor_plan.rows)
+  var frame = side_page.blank("Notebook")
   for i, guest in Guest.all {
     (column, row) = (3 + i % 2 * (map_columns + 2), 1 + i / 2 * (map_rows + 1))
     marker = if followed == guest { "▶" } else { " " }
@@ -25,12 +23,12 @@ pub fn draw(notebook: Notebook, followed: Guest?) -> Frame {
     frame.put_frame(column, row + 1, map_of(notebook.cloud(guest), guest))
   }
 
-  frame.put_row(3, floor_plan.rows - 2, suspects_line(notebook))
+  frame.put_row(3, side_page.rows - 2, suspects_line(notebook))
   frame
 }
 
 // Says who could have the brooch.
-pub fn suspects_line(notebook: Notebook) -> List<Run> {
+fn suspects_line(notebook: Notebook) -> List<Run> {
   label = words("◆ Brooch: ", amber)
   if notebook.suspects.keys() is [thief] { return [label, paint.name(thief)] }
   [label] + Guest.all.flat_map(guest => {

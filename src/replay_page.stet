@@ -1,12 +1,13 @@
 // The last screen: the true movements under the player's own beam, beside the marked answer.
 import extra/tui { Frame, Run }
 import ./answer { Answer }
+import ./answer_table
 import ./floor_plan
 import ./guests { Guest, Scene, guest_count }
-import ./notebook_page
-import ./paint { amber, color_of, ink, muted, night, rgb, words }
+import ./paint { amber, color_of, ink, night, rgb, words }
 import ./replay { Replay }
 import ./round { last_tick, ticks_per_step }
+import ./side_page
 
 const trail_ticks = 8 * ticks_per_step
 const right_color = rgb(0x7be08a)
@@ -53,24 +54,27 @@ fn draw_guests(edit frame: Frame, truth: Scene, followed: Guest?) {
 
 pub fn draw_verdict(answer: Answer, truth: Scene) -> Frame {
   score = answer.score(truth)
-  var frame = paint.boxed("Verdict", notebook_page.columns, floor_plan.rows)
+  var frame = side_page.blank("Verdict")
   frame.put_row(2, 2, [words(rank(score.seats, score.has_caught_thief), amber, bold: true)])
   frame.put_row(2, 3, [words("{score.seats} of {guest_count} seats right.")])
-  frame.put_row(12, 5, [words("You said  It was", muted)])
+  answer_table.put_headings(edit frame, "You said", "It was")
   for i, line in answer.lines {
-    row = 7 + 2 * i
     mark = if line.is_right(truth) {
       words("✓ ", right_color, bold: true)
     } else {
       words("✗ ", wrong_color, bold: true)
     }
 
-    frame.put_row(2, row, [mark, words(line.question.label())])
-    if line.name is some(guest) { frame.put_row(12, row, [paint.name(guest)]) }
-    if line.question.solution(truth) is some(guest) { frame.put_row(22, row, [paint.name(guest)]) }
+    label = [mark, words(line.question.label())]
+    said = name_if_any(line.name)
+    answer_table.put_line(edit frame, i, label, said, name_if_any(line.question.solution(truth)))
   }
 
   frame
+}
+
+fn name_if_any(guest: Guest?) -> List<Run> {
+  if guest is some(named) { [paint.name(named)] } else { [] }
 }
 
 table rank(seats: Int, has_caught_thief: Bool) -> Str {
