@@ -3,6 +3,7 @@ import extra/tui { Frame, Run }
 import ./answer { Answer }
 import ./app { App, differ_only_in_secret }
 import ./briefing_page
+import ./check { Finding }
 import ./dark_room
 import ./floor_plan
 import ./naming_page
@@ -23,7 +24,7 @@ data Parts { status: List<Run>, room: Frame, page: Frame, caption: List<Run>, ke
 pub fn draw(app: App) -> Frame {
   parts = match app.stage {
     :briefing => briefing_parts(app)
-    :dark => dark_parts(app)
+    :dark => dark_parts(app, app.finding())
     :paused => paused_parts(app)
     :last_look(_) => last_look_parts(app)
     :naming(answer) => naming_parts(app, answer)
@@ -57,7 +58,7 @@ fn briefing_parts(app: App) -> Parts {
   }
 }
 
-fn dark_parts(app: App) -> Parts {
+fn dark_parts(app: App, finding: Finding?) -> Parts {
   Parts {
     status: countdown(app.round),
     room: dark_room.draw(
@@ -66,7 +67,7 @@ fn dark_parts(app: App) -> Parts {
       app.round.battery(),
       app.followed,
       app.steering.mark(),
-      app.finding(),
+      finding,
     ),
     page: notebook_page.draw(app.round.notebook, app.followed),
     caption: dark_room.caption(app.round.look, app.round.notebook),
@@ -84,17 +85,17 @@ fn dark_parts(app: App) -> Parts {
 
 fn paused_parts(app: App) -> Parts {
   Parts {
-    ..dark_parts(app),
+    ..dark_parts(app, app.finding()),
     caption: [words("Paused.", amber, bold: true)],
     keys: help([("p", "go on"), ("a-f", "follow a guest"), ("n", "new case")]),
   }
 }
 
+// The title leaves out any check's result. Nothing is marked, since a check ends with the dark.
 fn last_look_parts(app: App) -> Parts {
   Parts {
-    ..dark_parts(app),
+    ..dark_parts(app, finding: none),
     status: [words("The power is coming back…", bold: true)],
-    room: dark_room.draw(app.round.look, app.round.notebook, app.round.battery(), app.followed),
     keys: [],
   }
 }
