@@ -26,69 +26,69 @@ game plays on, and the frames in between are never shown. So the player can coun
 only on a terminal that keeps up.
 
 ## Other rules that a player would notice
-- A round opens with a roll call. Before the clock starts, the beam shows the face in each chair.
-- The last look, from 54.0 to 55.0, has the room, the notebook and the caption as the beam shows them
-  at 54.0. `The power is coming back…` replaces the countdown and the battery, the title is
-  `Dining room`, and nothing is marked. Nobody moves, the beam doesn't turn, and no face gains light.
-  It isn't in the replay, which ends at 54.0.
-- On the naming screen, the guests hide behind their menus. The player sees which chairs are taken,
-  and the notebook isn't told even that.
-- The brooch shows when the thief's face is made out while they're away from a chair, and the player
-  also names the thief.
-- The gauge beside a silhouette is part of what the beam shows. It follows a guest who steps within
-  the beam, as someone watching would, so it can tell two silhouettes apart when the notebook can't.
+### The guests
+- Guests all take their steps on the same beat, one tile up, down, left or right every 0.6 seconds.
+- Guests take turns to get up. They may detour, lurk, or go back to the chair that they left.
+- Two guests can squeeze onto one tile. The beam then shows a huddle, and both faces start again.
+
+### The beam and the notebook
+- Nothing casts a shadow, so the beam shows everyone in its cone.
+- The gauge beside a silhouette follows a guest who steps within the beam, as someone watching
+  would, so it can tell two silhouettes apart when the notebook can't.
 - Each of a gauge's eight segments fills only once its whole eighth of the light has fallen, so a
   silhouette's gauge is never full.
+- The caption leaves out any figures that don't fit on its line, and then ends with `…`.
+- The notebook doesn't know the guests' habits: that they avoid other chairs, or must end in one.
 - The notebook doesn't reason across chairs, so "Could be" can offer a guest who's the only
   candidate for another chair. That last deduction is the player's.
-- With no colors, a chair needn't show a cloud, and footprints may look alike.
-- Guests all take their steps on the same beat, one tile up, down, left or right every 0.6 seconds.
-- The notebook doesn't know the guests' habits: that they avoid other chairs, or must end in one.
-- Guests take turns to get up. They may detour, lurk, or go back to the chair that they left.
-- The thief always leaves their chair at least once.
-- Two guests can squeeze onto one tile. The beam then shows a huddle, and both faces start again.
-- The caption leaves out any figures that don't fit on its line, and then ends with `…`.
-- Nothing casts a shadow, so the beam shows everyone in its cone.
+
+### Swings and sweeps
 - A swing takes the shorter way, or goes clockwise if the two are equal. It ends a sweep or a check,
   and replaces any unfinished turn or swing.
-- `0` swings to the followed guest, by the notebook as of the key press. Of the directions that are
-  nearest to a place where they could be, it takes the one that lights the most of those places.
-  Ties go to the shortest turn, and then clockwise. It takes that best guess even when a figure is
-  lit, so it can swing away from the guest.
-- That swing doesn't chase the guest or mark anything. The guest stays followed, and following
-  someone else, or nobody, doesn't change it. With nobody followed, `0` does nothing.
+- `0` goes by the notebook as of the key press. It chooses among the directions that are nearest to
+  a place where the guest could be. Of those that light equally many places, it takes the shortest
+  turn, and then goes clockwise. It takes that best guess even when a figure is lit.
+- That swing marks nothing. The guest stays followed, and following someone else, or nobody, doesn't
+  change it.
 - A sweep goes the way that the beam last really turned, and clockwise at first. A check's turns
   don't count. But `Space` during an unfinished turn or swing sweeps that way, even if the beam
   hasn't moved yet.
-- The clock stops while the terminal is smaller than 80 by 24. Checks, doubts, results and the last
-  look go by that clock, so they freeze then, and in a pause.
+
+### Checks
 - A doubt is a lit tile that shows a huddle, a silhouette that could be several guests, or a
   silhouette out of a chair who could have the brooch while several guests could. It's remembered
   for 1.0 seconds after it was last shown, inclusive, or until its tile is lit and shows no doubt.
-- `Tab` marks the doubt that was shown most recently. If a guest is being followed, it has to be one
-  that could be that guest when it was last shown. With none, the beam goes on as it was.
+- If a guest is being followed, `Tab` goes by who each doubt could be when it was last shown. With
+  no doubt to mark, the beam goes on as it was.
 - A check turns the beam by the shorter way to the direction that's nearest the mark. After each
-  tenth of a second, if the marked tile is lit and empty, the mark moves to the nearest figure in
-  the beam, two tiles away at most, counting across plus down. With no such figure, the check is
-  lost once the beam has reached its direction. It ends with a guest as soon as the mark is on a lit
-  figure that's no doubt.
-- So a check may lose a guest who's just outside the beam, or pass to a neighbor.
+  tenth of a second, the mark moves if its tile is lit and empty, and distance counts across plus
+  down. With no figure to move to, the check is lost once the beam has reached its direction. It
+  ends with a guest as soon as the mark is on a lit figure that's no doubt.
 - Among doubts or figures that tie, the mark goes to the topmost, and then the leftmost.
-- After a check, a beam that was sweeping sweeps on. Any other stays still, and drops its unfinished
-  turn or swing.
-- During a check, `Tab` ends it, `Space` ends it and holds the beam still, and `←`, `→` and `1` to
-  `8` end it and do their usual jobs. So does `0`, if a guest is followed. Following a guest leaves
-  it running.
+- After a check, a beam that wasn't sweeping stays still, and drops its unfinished turn or swing.
+- `Space` ends a check and holds the beam still. `←`, `→` and `1` to `8` end it and do their usual
+  jobs. So does `0`, if a guest is followed. Following a guest leaves it running.
 - A check's result, or `nothing to check`, is in the room's title for two seconds, or until the next
   `Tab`. A check that's ended by a key or by the power's return has no result.
-- `Tab` and `0` work only in the dark, and not in a pause. The replay has no marks or results.
+
+### The clock and the last look
+- The clock stops while the terminal is smaller than 80 by 24. Checks, doubts, results and the last
+  look go by that clock, so they freeze then, and in a pause.
+- The last look, from 54.0 to 55.0, has the room, the notebook and the caption as the beam shows
+  them at 54.0. `The power is coming back…` replaces the countdown and the battery, the title is
+  `Dining room`, and nothing is marked. No face gains light.
+
+### Naming
+- On the naming screen, the guests hide behind their menus. The player sees which chairs are taken,
+  and the notebook isn't told even that.
 - A guest can be named for only one chair, and an answer can't be submitted with a blank line.
-- `Backspace` erases the current line's name, and stays there. On a blank line, it moves to the line
-  that was named most recently, of those that still have a name, and erases that. The brooch's line
-  counts like any other, and writing over a name names that line anew. If every line is blank, it
-  does nothing.
-- `n` also gives up a case that's paused. It keeps the evening, and deals every evening a fresh case.
-- Each evening has its own case, which is still there after a look through the others.
-- The replay runs at twice the real speed.
+- `Backspace` leaves the cursor on the line that it erased. On a blank line, it goes by which line
+  was named most recently, of those that still have a name. The brooch's line counts like any other,
+  and writing over a name names that line anew.
+
+### The replay and new cases
+- The replay runs at twice the real speed, and ends at 54.0. It has no marks or results of checks.
 - It shows a huddle as two initials. One of three or more has a `+` after the initial of the guest
   who's followed, or else the thief's, or else the first.
+- Each evening has its own case, which is still there after a look through the others. `n` deals
+  every evening a fresh one.

@@ -42,7 +42,8 @@ The guests are Ada, Basil, Cora, Dmitri, Edith and Felix, and their keys are `a`
 | When naming | `a` to `f` name a guest, and `↑` `↓` or `1` to `8` choose a line. `Backspace` erases the line's name, or the latest one if the line is blank. `Enter` submits. |
 | In the replay | `Space` pauses, `←` `→` step, `a` to `f` follow a guest, and `n` starts a new case. |
 
-`q` quits at any time. A capital does just what its small letter does.
+`Tab` and `0` work only in the dark, and not in a pause. `q` quits at any time. A capital does just
+what its small letter does.
 
 ## How to play well
 - **Sweep.** Each guest's letter spreads over the floor, and over their map in the notebook, to
