@@ -16,8 +16,8 @@ You need the Stet toolchain, and a terminal of at least 80 by 24. Run these comm
    Leave the evening at `Dinner party`, and press `Enter` to put out the lights.
 2. Press `2` within ten seconds. The beam swings to chair 2 and shows a silhouette, `▟▙`. About a
    second later, the line under the room says `It's Felix.`
-3. Press `Space` to sweep the room, and watch the guests' letters spread and shrink. Try any of the
-   keys below, since nothing that you do changes where the guests go.
+3. Press `Space` to sweep the room, and watch the guests' letters spread and shrink. Steer however
+   you like with the keys below, since the beam doesn't change where the guests go.
 4. When the power returns, the game asks `Who is in chair 1?` Type a guest's letter for each chair
    that's taken, and one more for the thief. This time, type `abfdec` and then `c`.
 5. Press `Enter`. The verdict is `A flawless case!`, and the replay begins. Press `n` for a case
@@ -188,7 +188,7 @@ has the rules that must always hold, and the finer ones that this page leaves ou
 | app_rules, app_secrecy | The rules that a tick and `0` keep, and the proofs that games stay alike |
 | main, view, screen | The terminal, the keys and the layout |
 | paint, floor_plan, side_page, answer_table | The colors and shapes that the screens share |
-| dark_room, and the other `_page` files | What each stage draws |
+| briefing_page, dark_room, notebook_page, naming_page, replay_page | What each stage draws |
 | The `.tests` file beside a module | That module's tests |
 | play/ | Tests that play by the keys, with a file for each subject |
 | players.tests, games.tests, scenes.tests | The tests' player, whole games and ways to read the screen, and ready-made scenes |
